@@ -1,0 +1,19 @@
+# Notes
+
+## Open questions about the spec
+- **Which words are "important"?** The spec doesn't say. Half of the vocabulary is marked so. A
+  collision takes two of those, and any other pair of words may sound the same for good.
+- **What if a change would delete every sound of a word?** Sparing that word would break rule 1, and
+  coining a new one would break rule 3. So the whole direction is refused.
+- **Does the old song take up the new compounds?** Here it doesn't. It keeps its old words, and sings
+  them with every sound change of the singer's section, as real songs do.
+
+## Rules that must always hold
+1. A sound change alters every matching word of the sections that I gave it to, at every place
+   where it matches, and changes take effect in the order that I gave them.
+2. If I replay a word's printed history, I get exactly the word that they say now.
+3. Singers coin a compound only for an important word that really sounds the same as another
+   important word of their own section.
+4. After a direction, no section is left with two important words that sound the same.
+5. A section that I didn't direct speaks just as it did.
+6. No everyday word is ever worn away to nothing, and a direction that's refused changes nothing.
