@@ -1,0 +1,51 @@
+import ./sounds { spell }
+
+fn after(change: Change, word: Str) -> Text { spell(change.apply(pronounce(word))) }
+
+fn beside(class: Class) -> Side { Side { patterns: [:classes([class])] } }
+
+test "a change alters every place that matches, and no other" {
+  change = Change { action: :shift(:raise), targets: [:classes([:vowel])], right: beside(:nasal) }
+  expect after(change, "senamota") == "sinemota"
+  expect after(change, "taku") == "taku"
+}
+
+test "a change doesn't feed on its own results" {
+  spread = Change { action: :turn_into(:n), targets: [:sound(:t)], left: beside(:nasal) }
+  expect after(spread, "anttt") == "anntt"
+
+  final = Change { action: :drop, targets: [:classes([:vowel])], right: Side { or_edge: true } }
+  expect after(final, "tai") == "ta"
+}
+
+test "a side may allow a sound or the edge" {
+  coda = Side { patterns: [:classes([:consonant])], or_edge: true }
+  expect after(Change { action: :drop, targets: [:sound(:s)], right: coda }, "saskas") == "saka"
+}
+
+test "the first vowel is the stressed one" {
+  change = Change { action: :shift(:reduce), targets: [:classes([:vowel])], stress: :unstressed }
+  expect after(change, "stanomi") == "stanəmə"
+  expect after(Change { ..change, stress: :stressed }, "stanomi") == "stənomi"
+}
+
+test "a pattern needs all of its classes" {
+  change = Change { action: :shift(:soften), targets: [:classes([:voiceless, :stop])] }
+  expect after(change, "pabask") == "fabasx"
+}
+
+test "a verb moves each of its sounds, and keeps vowels and consonants apart" {
+  verb = each(Verb.all)
+  expect verb.from.char_count() == verb.to.char_count()
+  for sound in pronounce(verb.from) {
+    expect verb.shift(sound) != sound
+    expect Class.vowel.has(verb.shift(sound)) == Class.vowel.has(sound)
+  }
+}
+
+test "a change that's said to be idle alters no word" (change: Change, form: Form) {
+  if not change.can_alter() { expect change.apply(form) == form }
+}
+
+expect not Change { action: :shift(:raise), targets: [:classes([:stop])] }.can_alter()
+expect Change { action: :shift(:voice), targets: [:classes([:stop])] }.can_alter()
