@@ -1,0 +1,208 @@
+// Sound changes in English, such as "raise every vowel before a nasal": reading them, and writing
+// them so that they can be read again.
+import ./changes { Action, Change, Pattern, Side, Stress, Verb }
+import ./phrases { Phrase, Unclear }
+import ./sounds { Class, Sound }
+
+// Reads the rest of the phrase as a direction. Returns none if it doesn't begin with a verb.
+pub fn read_direction(edit phrase: Phrase) -> Change? {
+  verb = Verb.from_name(phrase.peek())
+  is_drop = phrase.peek() is "drop" | "delete"
+  if verb is none and not is_drop and phrase.peek() is not "turn" | "change" { return none }
+  phrase.advance()
+
+  skip_article(edit phrase)
+  var stress: Stress? = none, left = Side {}, right = Side {}
+  loop {
+    match phrase.peek() {
+      "stressed" | "unstressed" if stress is none => stress = Stress.from_name(phrase.peek())
+      "initial" => left.or_edge = true
+      "final" => right.or_edge = true
+      else => break
+    }
+
+    phrase.advance()
+  }
+
+  targets = read_patterns(edit phrase, ["and", "or", ","])
+
+  action: Action = match verb {
+    some(shift) => :shift(shift)
+    none => if is_drop { :drop } else { :turn_into(read_new_sound(edit phrase)) }
+  }
+
+  var change = Change { action, targets, stress, left, right }
+  while not phrase.is_finished() { read_condition(edit phrase, edit change) }
+  change
+}
+
+fn read_new_sound(edit phrase: Phrase) -> Sound {
+  if not phrase.accept(["into", "to"]) { fail phrase.expected("\"into\" and a sound") }
+  skip_article(edit phrase)
+  sound = Sound.named(phrase.peek()) else fail phrase.expected("one sound to turn it into")
+  phrase.advance()
+  sound
+}
+
+fn read_condition(edit phrase: Phrase, edit change: Change) {
+  _ = phrase.accept([","])
+  _ = phrase.accept(["and"])
+  if phrase.accept(["after"]) {
+    restrict(edit change.left, read_side(edit phrase, "start"))
+  } else if phrase.accept(["before"]) {
+    restrict(edit change.right, read_side(edit phrase, "end"))
+  } else if phrase.accept(["between"]) {
+    _ = phrase.accept(["two"])
+    left = Side { patterns: read_patterns(edit phrase, ["or", ","]) }
+    right = if phrase.accept(["and"]) {
+      Side { patterns: read_patterns(edit phrase, ["or", ","]) }
+    } else {
+      left
+    }
+
+    restrict(edit change.left, left)
+    restrict(edit change.right, right)
+  } else if phrase.accept(["at"]) {
+    edit side = if read_edge(edit phrase) == "start" { change.left } else { change.right }
+    restrict(edit side, Side { or_edge: true })
+  } else if not phrase.accept(["everywhere"]) {
+    fail phrase.expected("\"before\", \"after\", \"between\", \"at the start\" or \"at the end\"")
+  }
+}
+
+fn restrict(edit side: Side, take condition: Side) {
+  if not side.is_free() {
+    fail Unclear {
+      message: "That puts two conditions on the same side of the sound. Join them with \"or\", as "
+        + "in \"before a stop or a nasal or at the end\", or give two directions.",
+    }
+  }
+
+  side = condition
+}
+
+// Reads what follows "after" or "before". `edge` is the edge of the word that's on that side.
+fn read_side(edit phrase: Phrase, edge: Str) -> Side {
+  patterns = read_patterns(edit phrase, ["and", "or", ","])
+  or_edge = phrase.accept(["or"])
+  if or_edge and not (phrase.accept(["at"]) and read_edge(edit phrase) == edge) {
+    fail Unclear { message: "After that \"or\", expected a sound, a class or \"at the {edge}\"." }
+  }
+
+  Side { patterns, or_edge }
+}
+
+// Reads what follows "at", and returns "start" or "end".
+fn read_edge(edit phrase: Phrase) -> Text {
+  _ = phrase.accept(["the"])
+  is_start = phrase.accept(["start", "beginning"])
+  if not is_start and not phrase.accept(["end"]) { fail phrase.expected("\"start\" or \"end\"") }
+  if phrase.accept(["of"]) {
+    _ = phrase.accept(["a", "the", "every"])
+    if not phrase.accept(["word", "words"]) { fail phrase.expected("\"a word\"") }
+  }
+
+  if is_start { "start" } else { "end" }
+}
+
+// Reads a list such as "p t k", "p, t or k" or "a nasal or a voiced stop".
+fn read_patterns(edit phrase: Phrase, joiners: [Str]) -> List<Pattern> {
+  claim if succeeds { result.size > 0 }
+
+  var patterns: List<Pattern> = [read_pattern(edit phrase)]
+  loop {
+    var gap: Size = 0
+    while joiners.has(phrase.peek(gap)) { gap += 1 }
+    if not starts_pattern(phrase.peek(gap)) { return patterns }
+    for _ in 0..gap { phrase.advance() }
+    patterns.push(read_pattern(edit phrase))
+  }
+}
+
+const articles: List<Text> = ["an", "every", "each", "any", "all", "the"]
+
+fn starts_pattern(word: Str) -> Bool {
+  articles.has(word) or Sound.named(word) is not none or class_named(word) is not none
+}
+
+// "a" is an article before a class or a consonant, and anywhere else it's the vowel.
+fn skip_article(edit phrase: Phrase) {
+  next = phrase.peek(1)
+  is_before_noun = class_named(next) is not none
+    or next is "stressed" | "unstressed" | "initial" | "final"
+    or (Sound.named(next) is some(sound) and Class.consonant.has(sound))
+  if articles.has(phrase.peek()) or (phrase.peek() == "a" and is_before_noun) { phrase.advance() }
+}
+
+fn class_named(word: Str) -> Class? {
+  Class.from_name(word) else Class.from_name(word.trim_suffix("s"))
+}
+
+fn read_pattern(edit phrase: Phrase) -> Pattern {
+  skip_article(edit phrase)
+  if Sound.named(phrase.peek()) is some(sound) {
+    phrase.advance()
+    return :sound(sound)
+  }
+
+  var classes = List<Class>()
+  while class_named(phrase.peek()) is some(class) {
+    classes.push(class)
+    phrase.advance()
+  }
+
+  if classes.is_empty() {
+    fail phrase.expected("a sound or a class (\"sounds\" lists them)")
+  }
+
+  if not Sound.all.any(sound => classes.all(class => class.has(sound))) {
+    fail Unclear { message: "The choir has no such sound as a {class_names(classes)}." }
+  }
+
+  :classes(classes)
+}
+
+pub fn describe(change: Change) -> Text {
+  stress: Text = if change.stress is some(kind) { "{kind.name} " } else { "" }
+  targets = "every {stress}{change.targets.map(pattern => noun(pattern)).join(" and ")}"
+  command = match change.action {
+    :shift(verb) => "{verb.name} {targets}"
+    :turn_into(sound) => "turn {targets} into {sound.letter}"
+    :drop => "drop {targets}"
+  }
+
+  command + describe_sides(change.left, change.right)
+}
+
+fn describe_sides(left: Side, right: Side) -> Text {
+  if left.or_edge or right.or_edge or left.is_free() or right.is_free() {
+    return describe_side(left, "after", "start") + describe_side(right, "before", "end")
+  }
+
+  if left == right and left.patterns is [:classes(classes)] {
+    return " between {class_names(classes)}s"
+  }
+
+  " between {alternatives(left)} and {alternatives(right)}"
+}
+
+fn describe_side(side: Side, preposition: Str, edge: Str) -> Text {
+  if side.is_free() { return "" }
+  if side.patterns.is_empty() { return " at the {edge}" }
+  " {preposition} {alternatives(side)}" + if side.or_edge { " or at the {edge}" } else { "" }
+}
+
+fn alternatives(side: Side) -> Text {
+  side.patterns
+    .map(pattern => if pattern is :classes(_) { "a {noun(pattern)}" } else { noun(pattern) })
+    .join(" or ")
+}
+
+fn noun(pattern: Pattern) -> Text {
+  match pattern {
+    :sound(sound) => sound.letter
+    :classes(classes) => class_names(classes)
+  }
+}
+
+fn class_names(classes: [Class]) -> Text { classes.map(class => class.name).join(" ") }

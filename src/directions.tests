@@ -1,0 +1,58 @@
+fn read(line: Str) -> Change {
+  var phrase = Phrase(line)
+  read_direction(edit phrase) else fail Unclear { message: "no verb" }
+}
+
+// How a line was understood, or why it wasn't.
+fn heard(line: Str) -> Text {
+  describe(read(line)) catch e { e.message }
+}
+
+expect read("raise every vowel before a nasal") == Change {
+  action: :shift(:raise),
+  targets: [:classes([:vowel])],
+  right: Side { patterns: [:classes([:nasal])] },
+}
+
+test "a direction can be worded in several ways" {
+  expect heard("Voice all stops between two vowels.") == "voice every stop between vowels"
+  expect heard("drop final unstressed vowels") == "drop every unstressed vowel at the end"
+  expect heard("drop unstressed final vowels") == "drop every unstressed vowel at the end"
+  expect heard("devoice final b, d, and g") == "devoice every b and d and g at the end"
+  expect heard("delete an h at the start of a word") == "drop every h at the start"
+  expect heard("change s to sh before i or e") == "turn every s into š before i or e"
+  expect heard("soften p t k everywhere # a comment") == "soften every p and t and k"
+  expect heard("drop n after a vowel and before a stop")
+    == "drop every n between a vowel and a stop"
+  expect heard("drop r before a stop or at the end") == "drop every r before a stop or at the end"
+}
+
+test "\"a\" is told from the vowel a" {
+  expect heard("raise a before a nasal") == "raise every a before a nasal"
+  expect heard("drop h before a") == "drop every h before a"
+  expect heard("drop h before a k") == "drop every h before k"
+  expect heard("drop h before a, k") == "drop every h before a or k"
+  expect heard("turn a e o into a after k") == "turn every a and e and o into a after k"
+}
+
+test "a direction that isn't clear is refused with the reason" {
+  expect heard("raise")
+    == "Expected a sound or a class (\"sounds\" lists them), but the line ended."
+  expect heard("turn p") == "Expected \"into\" and a sound, but the line ended."
+  expect heard("turn p into stops") == "Expected one sound to turn it into, but found \"stops\"."
+  expect heard("drop p at the middle") == "Expected \"start\" or \"end\", but found \"middle\"."
+  expect heard("drop voiceless vowels") == "The choir has no such sound as a voiceless vowel."
+  expect heard("drop final p before t").starts_with("That puts two conditions")
+  expect heard("drop p before t or after s").starts_with("After that \"or\"")
+  expect heard("drop p before t or at the start").starts_with("After that \"or\"")
+  expect heard("drop p loudly").ends_with("but found \"loudly\".")
+}
+
+test "a printed direction reads back as the same change" (change: Change) {
+  patterns = change.targets + change.left.patterns + change.right.patterns
+  if patterns.all(pattern => Sound.all.any(sound => pattern.has(sound))) {
+    expect read(describe(change)) == change
+  } else {
+    expect heard(describe(change)).starts_with("The choir has no such sound")
+  }
+}

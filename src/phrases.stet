@@ -1,0 +1,41 @@
+// A line that the conductor typed, read one word at a time.
+import printf
+import unicode
+
+// Why a line wasn't understood, in words for the conductor.
+pub data Unclear { message: Text }
+
+pub type Phrase { words: List<Text>, at: Size = 0 }
+
+// Ignores case, most punctuation and whatever follows a #. A comma counts as a word.
+pub fn Phrase.new(line: Str) -> Phrase {
+  var text = unicode.lower(line.cut('#').0).replace(",", " , ")
+  for mark in [".", ":", "!", "?", "\"", "*"] { text = text.replace(mark, " ") }
+
+  Phrase { words: text.words().map(word => printf.replace_control_chars(word)) }
+}
+
+pub fn Phrase.is_finished(self) -> Bool { @at >= @words.size }
+
+// Returns a word that hasn't been read yet, or "" if the line ends before it.
+pub fn Phrase.peek(self, ahead: Size = 0) -> Str {
+  if @words.get(@at + ahead) is some(word) { word } else { "" }
+}
+
+pub fn Phrase.advance(edit self) { @at += 1 }
+
+// Reads the next word if it's one of these.
+pub fn Phrase.accept(edit self, choices: [Str]) -> Bool {
+  is_next = choices.has(@peek())
+  if is_next { @advance() }
+  is_next
+}
+
+pub fn Phrase.expected(self, wanted: Str) -> Unclear {
+  found: Text = if @is_finished() { "the line ended" } else { "found \"{@peek()}\"" }
+  Unclear { message: "Expected {wanted}, but {found}." }
+}
+
+pub fn Phrase.finish(self) {
+  if not @is_finished() { fail @expected("the end of the line") }
+}
