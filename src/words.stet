@@ -42,6 +42,8 @@ pub fn Word.form_before(self, year: Int) -> Form {
   if @steps.last_where(step => step.year < year) is some(step) { step.form } else { @root }
 }
 
+pub fn Word.is_compound(self) -> Bool { @steps.any(step => step.cause is :compound(_)) }
+
 // What the word is made of, as in "night-moon".
 pub fn Word.gloss(self) -> Text {
   var gloss = "{@meaning.name}"
