@@ -1,3 +1,4 @@
+import ./model
 import ./sounds { spell }
 
 fn after(change: Change, word: Str) -> Text { spell(change.apply(pronounce(word))) }
@@ -49,3 +50,7 @@ test "a change that's said to be idle alters no word" (change: Change, form: For
 
 expect not Change { action: :shift(:raise), targets: [:classes([:stop])] }.can_alter()
 expect Change { action: :shift(:voice), targets: [:classes([:stop])] }.can_alter()
+
+test "a change agrees with a plain model" (change: Change, form: Form) {
+  expect spell(change.apply(form)) == model.changed(change, spell(form))
+}

@@ -1,0 +1,50 @@
+// The four sections, each with its own dialect, and the directions that they've been given.
+import ./changes { Change }
+import ./dialects { Dialect }
+import ./sounds { Form }
+import ./vocabulary { Meaning }
+
+pub const years_per_direction = 50
+
+// A singer's name is handed down with the seat, so the same names last through the centuries.
+pub table Section | singular: Str | singers: Str {
+  sopranos        | "soprano"     | "Mira Lio"
+  altos           | "alto"        | "Noor Edda"
+  tenors          | "tenor"       | "Tam Ivo"
+  basses          | "bass"        | "Orso Bruna"
+}
+
+pub data Direction { sections: List<Section>, change: Change }
+
+// The direction would have left nothing of this word.
+pub data Silenced { section: Section, meaning: Meaning }
+
+pub type Choir { dialects: [Dialect; 4], pub readonly score: List<Direction> }
+
+pub fn Choir.new(roots: [Form]) -> Choir {
+  founders = Dialect(roots)
+  Choir { dialects: [founders, founders, founders, founders], score: [] }
+}
+
+pub fn Choir.dialect(self, section: Section) -> read Dialect { @dialects[Int(section)] }
+
+pub fn Choir.year(self) -> Int { @score.size * years_per_direction }
+
+pub fn Choir.conduct(edit self, direction: Direction) {
+  for section in direction.sections {
+    if @dialect(section).silenced_by(direction.change) is some(meaning) {
+      fail Silenced { section, meaning }
+    }
+  }
+
+  @score.push(direction)
+  year = @year()
+  for section in Section.all {
+    if direction.sections.has(section) { @dialects[Int(section)].follow(direction.change, year) }
+  }
+}
+
+// Groups these sections so that those who say every word alike are together.
+pub fn Choir.by_dialect(self, sections: [Section]) -> List<List<Section>> {
+  sections.group_by(section => @dialect(section).words.map(word => word.form)).values()
+}

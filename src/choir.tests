@@ -1,0 +1,67 @@
+import ./helpers { Moves, direction }
+import ./model
+import ./sounds { spell }
+import ./vocabulary { founding_roots }
+
+fn Choir.spellings(self, section: Section) -> List<Text> {
+  @dialect(section).words.map(word => spell(word.form))
+}
+
+fn Choir.tell(edit self, sections: [Section], line: Str) {
+  @conduct(Direction { sections, change: direction(line) })
+}
+
+test "sections that are led apart split, and can meet again" {
+  var choir = Choir(founding_roots())
+  choir.tell([:altos, :basses], "turn w into v")
+  expect choir.by_dialect(Section.all) == [[:sopranos, :tenors], [:altos, :basses]]
+  choir.tell(Section.all, "turn w into v")
+  expect choir.by_dialect(Section.all).size == 1
+  expect choir.year() == 100
+}
+
+test "if one section would lose a word, no section follows the direction" {
+  var choir = Choir(founding_roots())
+  choir.tell([:basses], "turn n into a")
+  before = copy choir
+  expect choir.tell(Section.all, "drop vowels") fails Silenced { section: :basses, meaning: :you }
+  expect choir == before
+}
+
+// `shifted` is every word after the sound change alone, and `actual` is what the section says.
+fn expect_only_real_repairs(shifted: [Text], actual: [Text]) {
+  important = Meaning.all.filter(meaning => meaning.is_important()).map(meaning => Int(meaning))
+  for at, form in shifted {
+    has_collided =
+      important.has(at) and important.any(other => other < at and shifted[other] == form)
+    if has_collided {
+      expect actual[at].strip_suffix(form) is some(prefix) and (shifted + actual).has(prefix)
+      expect actual.count(other => other == actual[at]) == 1
+    } else {
+      expect actual[at] == form
+    }
+  }
+}
+
+test "the choir agrees with a plain model" (moves: Moves) {
+  var choir = Choir(founding_roots())
+  for move in moves {
+    given = move.direction()
+    before = copy choir
+    expected = Section.all.map(section => before.spellings(section).map(word => {
+      if given.sections.has(section) { model.changed(given.change, word) } else { word }
+    }))
+
+    if expected.any(words => words.has("")) {
+      expect choir.conduct(given) fails Silenced { .. }
+      expect choir == before
+      continue
+    }
+
+    choir.conduct(given)
+    expect choir.score == before.score + [given]
+    for section in Section.all {
+      expect_only_real_repairs(expected[Int(section)], choir.spellings(section))
+    }
+  }
+}
