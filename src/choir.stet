@@ -6,12 +6,23 @@ import ./vocabulary { Meaning }
 
 pub const years_per_direction = 50
 
+pub table Section | singular: Str {
+  sopranos        | "soprano"
+  altos           | "alto"
+  tenors          | "tenor"
+  basses          | "bass"
+}
+
 // A singer's name is handed down with the seat, so the same names last through the centuries.
-pub table Section | singular: Str | singers: Str {
-  sopranos        | "soprano"     | "Mira Lio"
-  altos           | "alto"        | "Noor Edda"
-  tenors          | "tenor"       | "Tam Ivo"
-  basses          | "bass"        | "Orso Bruna"
+pub table Singer | title: Str | section: Section {
+  mira           | "Mira"     | :sopranos
+  lio            | "Lio"      | :sopranos
+  noor           | "Noor"     | :altos
+  edda           | "Edda"     | :altos
+  tam            | "Tam"      | :tenors
+  ivo            | "Ivo"      | :tenors
+  orso           | "Orso"     | :basses
+  bruna          | "Bruna"    | :basses
 }
 
 pub data Direction { sections: List<Section>, change: Change }
@@ -47,4 +58,12 @@ pub fn Choir.conduct(edit self, direction: Direction) {
 // Groups these sections so that those who say every word alike are together.
 pub fn Choir.by_dialect(self, sections: [Section]) -> List<List<Section>> {
   sections.group_by(section => @dialect(section).words.map(word => word.form)).values()
+}
+
+// The singers of these sections take turns to speak for them, a generation at a time.
+pub fn Choir.spokesperson(self, sections: [Section]) -> Singer {
+  require not sections.is_empty()
+
+  singers = Singer.all.filter(singer => sections.has(singer.section))
+  singers[@score.size % singers.size]
 }

@@ -1,6 +1,6 @@
 // The speech of one section: how it follows a change, and repairs the collisions that come of it.
 import ./changes { Change }
-import ./sounds { Form }
+import ./sounds { Form, Sound }
 import ./vocabulary { Meaning, meanings }
 import ./words { Compound, Word }
 
@@ -47,10 +47,12 @@ fn repair(edit words: List<Word>, year: Int) {
 fn choose_helper(words: [Word], head: Word) -> Word {
   fitting = meanings(head.meaning.helpers)
   words
-      .filter(helper => words.all(word => word.form != helper.form + head.form))
+      .filter(helper => is_unused(words, helper.form + head.form))
       .min_by(helper => awkwardness(helper, head, fitting))
     else panic("the longest word makes a new compound")
 }
+
+fn is_unused(words: [Word], form: [Sound]) -> Bool { words.all(word => word.form != form) }
 
 // Singers prefer a helper that fits the meaning, and then one that isn't a stammer or a compound
 // itself. If none fits, they take the shortest.

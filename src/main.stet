@@ -1,7 +1,7 @@
 // Reads the conductor's lines from standard input, and prints the choir's reply to each.
 import cli
 import io
-import ./help
+import ./session { Session }
 
 // Direct a choir's pronunciation through the centuries. Type "help" once it has started.
 data Options {}
@@ -9,9 +9,10 @@ data Options {}
 Options is cli.Cli
 
 fn converse() {
-  var input = io.stdin()
-  while input.read_line() is some(line) {
-    if line.utf8_lossy() == "sounds" { Console.print(help.sound_chart()) }
+  var session = Session(), input = io.stdin()
+  while not session.is_over and input.read_line() is some(line) {
+    reply = session.reply(line.utf8_lossy())
+    if not reply.is_empty() { Console.print(reply) }
   }
 }
 

@@ -1,0 +1,88 @@
+// What the conductor hears back after giving a direction.
+import ./choir { Choir, Direction, Section, Singer }
+import ./dialects { Dialect }
+import ./directions { describe }
+import ./layout { in_columns, join_with_and, name_sections }
+import ./sounds { Form, spell }
+import ./vocabulary { Meaning }
+import ./words { Compound, Word }
+
+// Reports on the direction that the choir has just followed.
+pub fn report(choir: Choir, direction: Direction) -> Text {
+  year = choir.year()
+  var text = "Year {year}. You teach the {name_sections(direction.sections)} to "
+    + "{describe(direction.change)}.\n"
+
+  // Sections that have the same news are reported together.
+  groups = direction.sections
+    .group_by(section => section_news(choir.dialect(section), year, Singer.mira))
+    .values()
+  for group in groups {
+    if groups.size > 1 { text += "\nAmong the {name_sections(group)}:\n" }
+    text += section_news(choir.dialect(group[0]), year, choir.spokesperson(group))
+  }
+
+  text
+}
+
+fn section_news(dialect: Dialect, year: Int, singer: Singer) -> Text {
+  rows = dialect.words.filter_map(word => {
+    row: List<Text> = [
+      word.meaning.name,
+      "{spell(word.form_before(year))} > {spell(try shifted_in(word, year))}",
+    ]
+    some(row)
+  })
+
+  if rows.is_empty() { return "No word matches, so their speech stays as it was.\n" }
+
+  var text = "It alters {rows.size.with_noun("word", "words")}:\n" + in_columns(rows)
+  for word in dialect.words {
+    if word.steps.last() is some(step) and step.year == year and step.cause is :compound(compound) {
+      text += repair_news(word, compound, singer)
+    }
+  }
+
+  text + tolerated_news(dialect, year)
+}
+
+// What this year's sound change made of the word, before any repair. None if it didn't match.
+fn shifted_in(word: Word, year: Int) -> Form? {
+  word.steps.last_items(2).first_where(step => step.year == year and step.cause is :change(_))?.form
+}
+
+fn repair_news(word: Word, compound: Compound, singer: Singer) -> Text {
+  shared = spell(word.form[compound.prefix.size..])
+  "{singer.title} complains: \"{complaint(compound.rival, word.meaning)}\"\n"
+    + "  Both {compound.rival.name} and {word.meaning.name} are {shared}, so they coin "
+    + "{spell(word.form)}, \"{word.gloss()}\".\n"
+}
+
+table complaint(rival: Meaning, meaning: Meaning) -> Text {
+  :sun    | :moon     => "We agreed to meet at sunrise, and I stood there all night!"
+  :water  | :fire     => "The barn was burning, I called for water, and they brought torches!"
+  :day    | :night    => "Nobody knows when the rehearsal is any more!"
+  :mother | :father   => "The baby calls, and each parent says it means the other!"
+  :friend | :stranger => "I greeted my oldest friend, and she told me her name!"
+  :bread  | :stone    => "I asked for bread, and I've broken a tooth!"
+  :dog    | :wolf     => "They said to let the dog in. We used to have sheep!"
+  :fish   | :snake    => "I was told there was a fish in the basket, so I reached in!"
+  :give   | :steal    => "I only said thank you for the goat, and now there's a trial!"
+  :come   | :go       => "I called my love to me, and he's been walking away since spring!"
+  :eat    | :sleep    => "I invited them to dinner, and they brought blankets!"
+  :sing   | :weep     => "You told us to sing at the wedding. It was very damp!"
+  _       | _         => "Do you mean {rival.name} or {meaning.name}? We can't go on like this!"
+}
+
+// Mentions the words that have just come to sound the same, and that nobody repairs.
+fn tolerated_news(dialect: Dialect, year: Int) -> Text {
+  var text = ""
+  for form, alike in dialect.words.group_by(word => word.form) {
+    if alike.any(word => word.form_before(year) != alike[0].form_before(year)) {
+      names = join_with_and(alike.map(word => "{word.meaning.name}"))
+      text += "Nobody minds that {spell(form)} now means {names}.\n"
+    }
+  }
+
+  text
+}

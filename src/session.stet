@@ -1,0 +1,60 @@
+// One sitting with the choir: understands each of the conductor's lines, and replies to it.
+import ./changes { Change }
+import ./choir { Choir, Direction, Section, Silenced }
+import ./directions { describe, read_direction }
+import ./help
+import ./news
+import ./phrases { Phrase, Unclear }
+import ./sounds { spell }
+import ./vocabulary { founding_roots }
+
+pub type Session { choir: Choir, pub readonly is_over: Bool = false }
+
+pub fn Session.new() -> Session { Session { choir: Choir(founding_roots()) } }
+
+// Returns whole lines, or nothing for a blank line or a comment.
+pub fn Session.reply(edit self, line: Str) -> Text {
+  var phrase = Phrase(line)
+  if phrase.is_finished() { return "" }
+
+  @obey(edit phrase) catch e {
+    match e {
+      Unclear(unclear) => "{unclear.message}\n"
+      Silenced(silenced) => {
+        form = @choir.dialect(silenced.section).word(silenced.meaning).form
+        "The {silenced.section.name} refuse: nothing would be left of {spell(form)}, "
+          + "\"{silenced.meaning.name}\". Nobody's speech has changed.\n"
+      }
+    }
+  }
+}
+
+fn Session.obey(edit self, edit phrase: Phrase) -> Text {
+  if read_direction(edit phrase) is some(change) {
+    return conduct(edit @choir, Section.all, change)
+  }
+
+  command = copy phrase.peek()
+  phrase.advance()
+  match command {
+    "sounds" => help.sound_chart()
+    "quit" | "exit" => {
+      phrase.finish()
+      @is_over = true
+      "You lay down the baton in the year {@choir.year()}.\n"
+    }
+    else => fail Unclear { message: "The choir doesn't know \"{command}\". Try \"help\"." }
+  }
+}
+
+fn conduct(edit choir: Choir, sections: [Section], change: Change) -> Text {
+  if not change.can_alter() {
+    fail Unclear {
+      message: "To {describe(change)} could never alter a word. \"sounds\" shows what each verb does.",
+    }
+  }
+
+  direction = Direction { sections, change }
+  choir.conduct(direction)
+  news.report(choir, direction)
+}
