@@ -47,7 +47,7 @@ fn repair(edit words: List<Word>, year: Int) {
 fn choose_helper(words: [Word], head: Word) -> Word {
   fitting = meanings(head.meaning.helpers)
   words
-      .filter(helper => is_unused(words, helper.form + head.form))
+      .filter(helper => is_unused(words, helper.form + copy head.form))
       .min_by(helper => awkwardness(helper, head, fitting))
     else panic("the longest word makes a new compound")
 }

@@ -1,14 +1,18 @@
 // One sitting with the choir: understands each of the conductor's lines, and replies to it.
+import ./audience { Audience, Sections, read_audience }
 import ./changes { Change }
 import ./choir { Choir, Direction, Section, Silenced }
 import ./directions { describe, read_direction }
 import ./help
+import ./layout { name_sections }
 import ./news
 import ./phrases { Phrase, Unclear }
+import ./recitals
 import ./sounds { spell }
 import ./vocabulary { founding_roots }
 
-pub type Session { choir: Choir, pub readonly is_over: Bool = false }
+// `led` has the sections that hear a line which isn't addressed to anyone.
+pub type Session { choir: Choir, led: Sections = Section.all, pub readonly is_over: Bool = false }
 
 pub fn Session.new() -> Session { Session { choir: Choir(founding_roots()) } }
 
@@ -30,13 +34,25 @@ pub fn Session.reply(edit self, line: Str) -> Text {
 }
 
 fn Session.obey(edit self, edit phrase: Phrase) -> Text {
+  _ = phrase.accept(["ask", "tell"])
+  audience = read_audience(edit phrase) else Audience { sections: @led }
+  _ = phrase.accept([",", "to"])
   if read_direction(edit phrase) is some(change) {
-    return conduct(edit @choir, Section.all, change)
+    return conduct(edit @choir, audience.sections, change)
   }
 
+  if phrase.is_finished() { fail phrase.expected("a direction or a request") }
   command = copy phrase.peek()
   phrase.advance()
   match command {
+    "lead" => {
+      chosen = read_audience(edit phrase)
+        else fail phrase.expected("sopranos, altos, tenors, basses or all")
+      phrase.finish()
+      @led = chosen.sections
+      "You turn to the {name_sections(@led)}.\n"
+    }
+    "words" => recitals.word_list(@choir, read_last_names(edit phrase, audience).sections)
     "sounds" => help.sound_chart()
     "quit" | "exit" => {
       phrase.finish()
@@ -45,6 +61,13 @@ fn Session.obey(edit self, edit phrase: Phrase) -> Text {
     }
     else => fail Unclear { message: "The choir doesn't know \"{command}\". Try \"help\"." }
   }
+}
+
+// A request may also name its audience at the end, as in "words altos".
+fn read_last_names(edit phrase: Phrase, otherwise: Audience) -> Audience {
+  audience = read_audience(edit phrase) else otherwise
+  phrase.finish()
+  audience
 }
 
 fn conduct(edit choir: Choir, sections: [Section], change: Change) -> Text {

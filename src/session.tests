@@ -34,3 +34,29 @@ expect play(["drop vowels and nasals"])
 expect play(["raise every stop"]).contains("could never alter a word")
 expect play(["dance\u{1b}"]) == "The choir doesn't know \"dance\u{fffd}\". Try \"help\".\n"
 expect play(["  # a comment"]) == ""
+
+test "a line can be addressed to some sections" {
+  line = each("altos, basses: drop h", "tell the bass and Edda to drop h", "Orso, Noor, drop h")
+  expect play([line]).starts_with("Year 50. You teach the altos and basses to drop every h.\n")
+  expect play([line, "drop z"]).starts_with("Year 100. You teach the whole choir")
+}
+
+test "the sections that are led hear the lines that follow" {
+  expect play(["lead tenors", "drop h"]).starts_with("Year 50. You teach the tenors to")
+  expect play(["lead tenors", "altos: drop h"]).starts_with("Year 50. You teach the altos to")
+  expect play(["lead tenors", "lead all", "drop h"]).starts_with("Year 50. You teach the whole")
+  expect play(["lead tenors", "lead altos tubas", "drop h"]).contains("You teach the tenors to")
+}
+
+test "sections whose news differs are reported apart" {
+  reply = play(["altos: drop h", "drop h"])
+  expect reply.contains("Among the sopranos, tenors and basses:\nIt alters 3 words:\n")
+  expect reply.contains("Among the altos:\nNo word matches")
+}
+
+test "the word list has a column for each dialect" {
+  rows = play(["altos: drop h", "words"]).lines().map(line => line.words().list().join(" "))
+  expect rows[1] == "sopranos+tenors+basses altos"
+  expect rows.has("dog* huro uro") and rows.has("wolf* uro goruro") and rows.has("cold hil il")
+  expect not play(["altos: drop h", "words altos"]).contains("huro")
+}

@@ -1,0 +1,34 @@
+// Whom a line is addressed to, as in "altos and tenors: ..." or "ask Mira to ...".
+import ./choir { Section, Singer }
+import ./phrases { Phrase }
+
+pub type Sections = List<Section> where it.size > 0
+
+// `named` has the singers who were called by name. Their sections are among `sections`.
+pub data Audience { sections: Sections, named: List<Singer> = [] }
+
+// Reads the names that come next, if any do.
+pub fn read_audience(edit phrase: Phrase) -> Audience? {
+  var called = List<Section>(), named = List<Singer>()
+  loop {
+    var gap: Size = 0
+    while phrase.peek(gap) is "," | "and" | "the" | "whole" { gap += 1 }
+    word = phrase.peek(gap)
+    if Singer.from_name(word) is some(singer) {
+      named.push(singer)
+      called.push(singer.section)
+    } else if Section.all.first_where(one => word == one.name or word == one.singular)
+        is some(one) {
+      called.push(one)
+    } else if word is "all" | "everyone" | "choir" | "tutti" {
+      called.extend(Section.all)
+    } else {
+      break
+    }
+
+    for _ in 0..=gap { phrase.advance() }
+  }
+
+  if called.is_empty() { return none }
+  Audience { sections: Section.all.filter(section => called.has(section)), named }
+}
