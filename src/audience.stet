@@ -1,5 +1,6 @@
 // Whom a line is addressed to, as in "altos and tenors: ..." or "ask Mira to ...".
-import ./choir { Section, Singer }
+import ./choir { Choir, Section, Singer }
+import ./layout { name_sections }
 import ./phrases { Phrase }
 
 pub type Sections = List<Section> where it.size > 0
@@ -31,4 +32,17 @@ pub fn read_audience(edit phrase: Phrase) -> Audience? {
 
   if called.is_empty() { return none }
   Audience { sections: Section.all.filter(section => called.has(section)), named }
+}
+
+// Gives each section's answer, under a heading such as "Mira sings for the sopranos". Sections that
+// would answer alike share one singer, and `answer` is empty for a section with nothing to say.
+pub fn Audience.answers(self, choir: Choir, doing: Str, answer: fn(Section) -> Text) -> Text {
+  var parts = List<Text>()
+  for text, sections in @sections.group_by(answer) {
+    if text.is_empty() { continue }
+    singer = @named.first_where(one => sections.has(one.section)) else choir.spokesperson(sections)
+    parts.push("{singer.title} {doing} for the {name_sections(sections)}:\n{text}")
+  }
+
+  parts.join("\n")
 }

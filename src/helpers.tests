@@ -1,6 +1,6 @@
 import ./changes { Change }
 import ./choir { Direction, Section }
-import ./directions { read_direction }
+import ./directions { describe, read_direction }
 import ./phrases { Phrase }
 
 pub fn direction(line: Str) -> Change {
@@ -37,4 +37,9 @@ pub fn Move.direction(self) -> Direction {
       :generated(change) => change
     },
   }
+}
+
+pub fn Move.line(self) -> Text {
+  given = @direction()
+  "{given.sections.map(section => section.name).join(" ")}: {describe(given.change)}"
 }

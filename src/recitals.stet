@@ -1,8 +1,11 @@
 // What the singers say when they're asked about their words.
 import ./choir { Choir, Section }
+import ./dialects { Dialect }
+import ./directions { describe }
 import ./layout { in_columns, indented_table, name_sections }
 import ./sounds { spell }
 import ./vocabulary { Meaning }
+import ./words { Word }
 
 // Lists the vocabulary, with a column for each dialect among these sections.
 pub fn word_list(choir: Choir, sections: [Section]) -> Text {
@@ -20,4 +23,33 @@ pub fn word_list(choir: Choir, sections: [Section]) -> Text {
   }
 
   "The words of the {name_sections(sections)} in the year {choir.year()} (* is important):\n{body}"
+}
+
+// Recounts the word with this meaning, or else every word that's now pronounced like this.
+pub fn histories(dialect: Dialect, wanted: Str) -> Text {
+  if Meaning.from_name(wanted) is some(meaning) { return history(dialect.word(meaning)) }
+
+  dialect.words
+    .filter(
+      word => spell(word.form) == wanted or word.form.map(sound => sound.name).join("") == wanted
+    )
+    .map(word => history(word))
+    .join("\n")
+}
+
+// Each row has a step, and the form that it gave. A change is worded as the direction to type.
+fn history(word: Word) -> Text {
+  var rows: List<List<Text>> = [
+    ["year 0", spell(word.root), "the founders' word for \"{word.meaning.name}\""],
+  ]
+  for step in word.steps {
+    cause: Text = match step.cause {
+      :change(change) => describe(change)
+      :compound(compound) => "put {spell(compound.prefix)} (\"{compound.helper.name}\") in front, to tell it from \"{compound.rival.name}\""
+    }
+
+    rows.push(["year {step.year}", spell(step.form), cause])
+  }
+
+  indented_table(rows) + "  Today we say {spell(word.form)}, \"{word.gloss()}\".\n"
 }

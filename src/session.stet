@@ -53,6 +53,7 @@ fn Session.obey(edit self, edit phrase: Phrase) -> Text {
       "You turn to the {name_sections(@led)}.\n"
     }
     "words" => recitals.word_list(@choir, read_last_names(edit phrase, audience).sections)
+    "history" | "recount" => recount(@choir, edit phrase, audience)
     "sounds" => help.sound_chart()
     "quit" | "exit" => {
       phrase.finish()
@@ -80,4 +81,25 @@ fn conduct(edit choir: Choir, sections: [Section], change: Change) -> Text {
   direction = Direction { sections, change }
   choir.conduct(direction)
   news.report(choir, direction)
+}
+
+fn recount(choir: Choir, edit phrase: Phrase, addressed: Audience) -> Text {
+  _ = phrase.accept(["of"])
+  if phrase.is_finished() { fail phrase.expected("a word, as in \"history moon\"") }
+  wanted = copy phrase.peek()
+  phrase.advance()
+
+  audience = read_last_names(edit phrase, addressed)
+  text = audience.answers(
+    choir,
+    "recounts it",
+    section => recitals.histories(choir.dialect(section), wanted),
+  )
+  if text.is_empty() {
+    fail Unclear {
+      message: "\"{wanted}\" is no word of the {name_sections(audience.sections)}. Try \"words\".",
+    }
+  }
+
+  text
 }
