@@ -34,13 +34,18 @@ pub fn read_audience(edit phrase: Phrase) -> Audience? {
   Audience { sections: Section.all.filter(section => called.has(section)), named }
 }
 
+// Who answers for these sections: a singer who was asked by name, or else whoever's turn it is.
+pub fn Audience.speaker(self, choir: Choir, sections: [Section]) -> Singer {
+  @named.first_where(singer => sections.has(singer.section)) else choir.spokesperson(sections)
+}
+
 // Gives each section's answer, under a heading such as "Mira sings for the sopranos". Sections that
 // would answer alike share one singer, and `answer` is empty for a section with nothing to say.
 pub fn Audience.answers(self, choir: Choir, doing: Str, answer: fn(Section) -> Text) -> Text {
   var parts = List<Text>()
   for text, sections in @sections.group_by(answer) {
     if text.is_empty() { continue }
-    singer = @named.first_where(one => sections.has(one.section)) else choir.spokesperson(sections)
+    singer = @speaker(choir, sections)
     parts.push("{singer.title} {doing} for the {name_sections(sections)}:\n{text}")
   }
 

@@ -1,9 +1,10 @@
 // What the conductor hears back after giving a direction.
-import ./choir { Choir, Direction, Section, Singer }
+import ./choir { Choir, Direction, Section, Singer, years_per_direction }
 import ./dialects { Dialect }
 import ./directions { describe }
 import ./layout { in_columns, join_with_and, name_sections }
 import ./sounds { Form, spell }
+import ./talk
 import ./vocabulary { Meaning }
 import ./words { Compound, Word }
 
@@ -43,7 +44,7 @@ fn section_news(dialect: Dialect, year: Int, singer: Singer) -> Text {
     }
   }
 
-  text + tolerated_news(dialect, year)
+  text + tolerated_news(dialect, year) + talk.overheard(dialect, year, year / years_per_direction)
 }
 
 // What this year's sound change made of the word, before any repair. None if it didn't match.

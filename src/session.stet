@@ -8,11 +8,18 @@ import ./layout { name_sections }
 import ./news
 import ./phrases { Phrase, Unclear }
 import ./recitals
+import ./song
 import ./sounds { spell }
+import ./talk
 import ./vocabulary { founding_roots }
 
 // `led` has the sections that hear a line which isn't addressed to anyone.
-pub type Session { choir: Choir, led: Sections = Section.all, pub readonly is_over: Bool = false }
+pub type Session {
+  choir: Choir,
+  led: Sections = Section.all,
+  chats: Size = 0,
+  pub readonly is_over: Bool = false,
+}
 
 pub fn Session.new() -> Session { Session { choir: Choir(founding_roots()) } }
 
@@ -54,6 +61,16 @@ fn Session.obey(edit self, edit phrase: Phrase) -> Text {
     }
     "words" => recitals.word_list(@choir, read_last_names(edit phrase, audience).sections)
     "history" | "recount" => recount(@choir, edit phrase, audience)
+    "sing" | "recite" | "song" => {
+      for word in ["the", "old", "song"] { _ = phrase.accept([word]) }
+      singers = read_last_names(edit phrase, audience)
+      singers.answers(@choir, "sings the old song", section => song.recite(@choir, section))
+    }
+    "talk" | "speak" | "listen" => {
+      text = talk.chat(@choir, read_last_names(edit phrase, audience), @chats)
+      @chats += 1
+      text
+    }
     "sounds" => help.sound_chart()
     "quit" | "exit" => {
       phrase.finish()

@@ -1,3 +1,4 @@
+import ./choir { Singer }
 import ./helpers { Moves, direction }
 import ./model
 import ./vocabulary { Meaning }
@@ -16,6 +17,9 @@ test "a direction reports the altered words, the complaints and the compounds" {
       moon  sena > sina
     Lio complains: "We agreed to meet at sunrise, and I stood there all night!"
       Both sun and moon are sina, so they coin tirusina, "night-moon".
+    Overheard: "We can see the moon and the stars."
+      the old say    mi sena eski ikte
+      the young say  mi tirusina eski ikte
 
     """
 }
@@ -122,3 +126,22 @@ test "replaying any word's printed history gives the word in the printed list" (
     expect replay(session.reply("{section.name}: history {pair[0]}")) == pair[1]
   }
 }
+
+test "any singer recites the song" {
+  singer = each(Singer.all)
+  expect play(["ask {singer.title} to recite the old song"])
+    .starts_with("{singer.title} sings the old song for the {singer.section.name}:\n  sina mor")
+}
+
+test "everyday talk shows each dialect, and what the others mishear" {
+  expect play(["basses: voice stops between vowels", "Mira and Orso, talk"]).starts_with("""
+    "Good day, friend!"
+      Mira (soprano):  bo kiru taku
+      Orso (bass):     bo kiru tagu
+          The sopranos, altos and tenors stare. To them tagu means stranger, not friend.
+    "We can see
+    """)
+}
+
+expect play(["talk"]) != play(["talk", "talk"])
+expect not play(["raise o before l", "talk", "talk", "talk", "talk"]).contains("stare")
