@@ -13,6 +13,9 @@ pub fn name_sections(sections: [Section]) -> Text {
   join_with_and(sections.map(section => "{section.name}"))
 }
 
+// Names a dialect at the top of a column.
+pub fn heading(sections: [Section]) -> Text { sections.map(section => section.name).join("+") }
+
 pub fn indented_table(rows: [List<Text>]) -> Text {
   unicode.format_table(rows, []).lines().map(line => "  {line.trim_end()}\n").join("")
 }

@@ -2,7 +2,7 @@
 import ./choir { Choir, Section }
 import ./dialects { Dialect }
 import ./directions { describe }
-import ./layout { in_columns, indented_table, name_sections }
+import ./layout { heading, in_columns, indented_table, name_sections }
 import ./sounds { spell }
 import ./vocabulary { Meaning }
 import ./words { Word }
@@ -18,7 +18,7 @@ pub fn word_list(choir: Choir, sections: [Section]) -> Text {
   body = if groups.size == 1 {
     in_columns(rows)
   } else {
-    headings: List<Text> = [""] + groups.map(group => group.map(section => section.name).join("+"))
+    headings: List<Text> = [""] + groups.map(group => heading(group))
     indented_table([headings] + rows)
   }
 

@@ -10,6 +10,7 @@ import ./phrases { Phrase, Unclear }
 import ./recitals
 import ./song
 import ./sounds { spell }
+import ./survey
 import ./talk
 import ./vocabulary { founding_roots }
 
@@ -71,6 +72,7 @@ fn Session.obey(edit self, edit phrase: Phrase) -> Text {
       @chats += 1
       text
     }
+    "dialects" => survey.report(@choir)
     "sounds" => help.sound_chart()
     "quit" | "exit" => {
       phrase.finish()
@@ -96,8 +98,10 @@ fn conduct(edit choir: Choir, sections: [Section], change: Change) -> Text {
   }
 
   direction = Direction { sections, change }
+  groups_before = choir.by_dialect(Section.all)
   choir.conduct(direction)
-  news.report(choir, direction)
+  groups = choir.by_dialect(Section.all)
+  news.report(choir, direction) + if groups == groups_before { "" } else { survey.headline(groups) }
 }
 
 fn recount(choir: Choir, edit phrase: Phrase, addressed: Audience) -> Text {

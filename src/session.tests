@@ -145,3 +145,35 @@ test "everyday talk shows each dialect, and what the others mishear" {
 
 expect play(["talk"]) != play(["talk", "talk"])
 expect not play(["raise o before l", "talk", "talk", "talk", "talk"]).contains("stare")
+
+test "a split is announced, and so is a reunion" {
+  expect play(["altos: turn w into v"]).ends_with("2 dialects: sopranos+tenors+basses, altos.\n")
+  expect not play(["altos: turn w into v", "altos: drop h"]).contains("dialects")
+  expect play(["altos: turn w into v", "turn w into v"])
+    .ends_with("The whole choir speaks alike.\n")
+}
+
+test "the dialects are compared" {
+  expect play(["altos tenors basses: drop h", "basses: turn l into r before o", "dialects"]) == """
+    The choir speaks 3 dialects: sopranos, altos+tenors, basses.
+    Words that they say alike, of 52:
+      sopranos / altos+tenors  48  just an accent
+      sopranos / basses        46  just an accent
+      altos+tenors / basses    50  just an accent
+    Words that give a singer away:
+            sopranos  altos+tenors  basses
+      dog   huro      uro           uro
+      wolf  uro       goruro        goruro
+      come  welo      welo          wero
+      go    wero      wero          wanwero
+      weep  yahi      yai           yai
+    False friends:
+      uro is "wolf" to the sopranos, but "dog" to the altos and tenors.
+      uro is "wolf" to the sopranos, but "dog" to the basses.
+      wero is "go" to the sopranos, but "come" to the basses.
+      wero is "go" to the altos and tenors, but "come" to the basses.
+
+    """
+}
+
+expect play(["dialects"]).starts_with("The whole choir speaks alike.\n")

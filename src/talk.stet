@@ -51,7 +51,7 @@ pub fn overheard(dialect: Dialect, year: Int, turn: Size) -> Text {
 }
 
 // What else the listener takes the speaker's word to mean, if they don't share it.
-pub fn mistaken_for(speaker: Dialect, listener: Dialect, meaning: Meaning) -> List<Meaning> {
+fn mistaken_for(speaker: Dialect, listener: Dialect, meaning: Meaning) -> List<Meaning> {
   said = speaker.word(meaning).form
   if listener.word(meaning).form == said { return [] }
   listener.words.filter(word => word.form == said).map(word => word.meaning)
