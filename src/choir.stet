@@ -55,6 +55,19 @@ pub fn Choir.conduct(edit self, direction: Direction) {
   }
 }
 
+// Takes back the last direction, and returns it. The choir starts afresh and follows all the others
+// again, so nothing of that one can linger.
+pub fn Choir.undo(edit self) -> Direction? {
+  last = copy (try @score.last())
+  var earlier = Choir(@dialects[0].words.map(word => word.root))
+  for direction in @score[..@score.size - 1] {
+    earlier.conduct(direction) catch _ { panic("the choir followed this direction before") }
+  }
+
+  self = earlier
+  last
+}
+
 // Groups these sections so that those who say every word alike are together.
 pub fn Choir.by_dialect(self, sections: [Section]) -> List<List<Section>> {
   sections.group_by(section => @dialect(section).words.map(word => word.form)).values()

@@ -65,3 +65,19 @@ test "the choir agrees with a plain model" (moves: Moves) {
     }
   }
 }
+
+test "undo restores the choir as it was before each direction" (moves: Moves) {
+  var choir = Choir(founding_roots()), past = List<Choir>()
+  for move in moves {
+    before = copy choir
+    choir.conduct(move.direction()) catch _ { continue }
+    past.push(before)
+  }
+
+  while past.pop() is some(before) {
+    expect choir.undo() is not none
+    expect choir == before
+  }
+
+  expect choir.undo() is none
+}

@@ -1,5 +1,5 @@
 // What the singers say when they're asked about their words.
-import ./choir { Choir, Section }
+import ./choir { Choir, Section, years_per_direction }
 import ./dialects { Dialect }
 import ./directions { describe }
 import ./layout { heading, in_columns, indented_table, name_sections }
@@ -52,4 +52,15 @@ fn history(word: Word) -> Text {
   }
 
   indented_table(rows) + "  Today we say {spell(word.form)}, \"{word.gloss()}\".\n"
+}
+
+// Lists the directions so far, as lines that lead a new choir to the same speech.
+pub fn score(choir: Choir) -> Text {
+  var text = "# The score: {choir.score.size.with_noun("direction", "directions")} so far.\n"
+  for at, direction in choir.score {
+    text += "{name_sections(direction.sections)}: {describe(direction.change)}"
+      + "  # year {(at + 1) * years_per_direction}\n"
+  }
+
+  text
 }

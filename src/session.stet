@@ -73,6 +73,13 @@ fn Session.obey(edit self, edit phrase: Phrase) -> Text {
       text
     }
     "dialects" => survey.report(@choir)
+    "score" => recitals.score(@choir)
+    "undo" => {
+      phrase.finish()
+      undone = @choir.undo() else fail Unclear { message: "There's no direction to take back." }
+      "It's the year {@choir.year()} again. You never taught the {name_sections(undone.sections)} "
+        + "to {describe(undone.change)}.\n"
+    }
     "sounds" => help.sound_chart()
     "quit" | "exit" => {
       phrase.finish()

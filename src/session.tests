@@ -177,3 +177,15 @@ test "the dialects are compared" {
 }
 
 expect play(["dialects"]).starts_with("The whole choir speaks alike.\n")
+
+expect play(["drop z", "altos: drop h", "undo"])
+  == "It's the year 50 again. You never taught the altos to drop every h.\n"
+
+expect play(["undo"]) == "There's no direction to take back.\n"
+
+test "the printed score leads a new choir to the same speech" (moves: Moves) {
+  var first = Session(), second = Session()
+  for move in moves { _ = first.reply(move.line()) }
+  for line in first.reply("score").lines() { _ = second.reply(line) }
+  expect second.choir == first.choir
+}
