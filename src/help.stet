@@ -1,7 +1,54 @@
 // The pages that explain how to play.
 import ./changes { Verb }
+import ./choir { Section, Singer, years_per_direction }
 import ./layout { indented_table }
 import ./sounds { Class, Sound, pronounce }
+
+pub const greeting: Text = """
+  CONDUCTING A LANGUAGE
+  It's the year 0, and the choir waits for your baton. Whatever you teach them,
+  their grandchildren will still be saying. Try these, one line at a time:
+    sing
+    raise every vowel before a nasal
+    history moon
+    basses: voice every stop between vowels
+    talk
+  "help" has the rest.
+
+  """
+
+pub fn manual() -> Text {
+  var seats = List<List<Text>>()
+  for section in Section.all {
+    singers = Singer.all.filter(singer => singer.section == section)
+    seats.push([section.name, singers.map(singer => singer.title).join(", ")])
+  }
+
+  """
+    A direction is a verb, the sounds to change, and where. It takes {years_per_direction} years.
+      raise every vowel before a nasal      voice every stop between vowels
+      drop unstressed vowels at the end     soften p, t and k after a vowel
+      turn s into sh before a front vowel   drop r before a stop or at the end
+    Verbs:  raise, lower, front, back, round, unround, reduce, voice, devoice,
+            soften, harden, palatalize, nasalize, drop, turn ... into ...
+    Where:  before ..., after ..., between ... and ..., at the start, at the end.
+            All that you name has to hold. A word's first vowel is stressed.
+    Requests:
+      words         list the vocabulary
+      talk          hear some everyday speech
+      sing          hear the old song
+      history WORD  hear a word's history, as in "history moon" or "history sina"
+      dialects      see how far the sections have drifted apart
+      lead altos    lead only some sections from now on, until "lead all"
+      undo          take back the last direction
+      score         list your directions, to keep and play again
+      sounds        list the sounds, their classes and what each verb does
+      quit
+    To address one line, begin it with names: "altos, tenors: drop h", "Mira, sing".
+
+    """
+    + indented_table(seats)
+}
 
 pub fn sound_chart() -> Text {
   var classes = List<List<Text>>(), verbs = List<List<Text>>()

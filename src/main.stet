@@ -1,6 +1,7 @@
 // Reads the conductor's lines from standard input, and prints the choir's reply to each.
 import cli
 import io
+import ./help
 import ./session { Session }
 
 // Direct a choir's pronunciation through the centuries. Type "help" once it has started.
@@ -10,6 +11,7 @@ Options is cli.Cli
 
 fn converse() {
   var session = Session(), input = io.stdin()
+  Console.print(help.greeting)
   while not session.is_over and input.read_line() is some(line) {
     reply = session.reply(line.utf8_lossy())
     if not reply.is_empty() { Console.print(reply) }

@@ -1,10 +1,31 @@
 // These tests run the real main on a simulated machine.
-import server/scenarios { run_command }
+import server/scenarios { CommandResult, run_command }
 
-test "it answers each line, and stops when the input ends" with scenarios {
-  scenarios.run(main, autostart: false, () => {
-    ran = run_command("", input: "sounds\n")
-    expect ran.exit_code == 0 and ran.stderr == ""
-    expect ran.stdout.contains("  nasal      m n ñ ŋ\n")
+fn with_tool(scene: fn()) { scenarios.run(main, autostart: false, scene) }
+
+test "it greets the conductor, and stops when the input ends" with scenarios {
+  with_tool(() => {
+    expect run_command("", input: "\n# nothing\n") == CommandResult { stdout: "{help.greeting}\n" }
   })
+}
+
+test "it reads nothing after quit" with scenarios {
+  with_tool(() => {
+    expect run_command("", input: "quit\nsing\n")
+      == CommandResult { stdout: "{help.greeting}\nYou lay down the baton in the year 0.\n\n" }
+  })
+}
+
+test "the greeting's suggestions all work" with scenarios {
+  lines = help.greeting.lines().filter(line => line.starts_with("  "))
+  with_tool(() => {
+    printed = run_command("", input: lines.join("\r\n")).stdout
+    for part in ["sings the old song", "Today we say tirusina", "2 dialects", "not friend"] {
+      expect printed.contains(part)
+    }
+  })
+}
+
+test "an unknown option is refused" with scenarios {
+  with_tool(() => { expect run_command("--loud").exit_code == 2 })
 }

@@ -80,6 +80,7 @@ fn Session.obey(edit self, edit phrase: Phrase) -> Text {
       "It's the year {@choir.year()} again. You never taught the {name_sections(undone.sections)} "
         + "to {describe(undone.change)}.\n"
     }
+    "help" => help.manual()
     "sounds" => help.sound_chart()
     "quit" | "exit" => {
       phrase.finish()

@@ -189,3 +189,24 @@ test "the printed score leads a new choir to the same speech" (moves: Moves) {
   for line in first.reply("score").lines() { _ = second.reply(line) }
   expect second.choir == first.choir
 }
+
+const jumble: List<Text> = [
+  "raise", "drop", "turn", "into", "a", "n", "every", "vowel", "voiceless", "stops", "final",
+  "unstressed", "before", "after", "between", "and", "or", ",", "at", "end", "of", "altos", "mira",
+  "all", "lead", "history", "moon", "sing", "talk", "words", "undo", "dialects", "help", "ask",
+  "to",
+]
+
+test "any jumble of known words gets whole lines in reply" (lines: List<List<u8>>) {
+  var session = Session()
+  for picks in lines {
+    reply = session.reply(picks.map(pick => jumble[Int(pick) % jumble.size]).join(" "))
+    expect if picks.is_empty() { reply == "" } else { reply.ends_with("\n") }
+  }
+}
+
+test "any other text is safe too" (line: Text) {
+  expect Session()
+    .reply(line).chars
+    .all(letter => letter == '\n' or not letter.is_unsafe_to_print())
+}
