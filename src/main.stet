@@ -5,12 +5,14 @@ import ./help
 import ./session { Session }
 
 // Direct a choir's pronunciation through the centuries. Type "help" once it has started.
-data Options {}
+data Options {
+  seed: Int?,  // invent another founding vocabulary from this number
+}
 
 Options is cli.Cli
 
-fn converse() {
-  var session = Session(), input = io.stdin()
+fn converse(seed: Int?) {
+  var session = Session(seed), input = io.stdin()
   Console.print(help.greeting)
   while not session.is_over and input.read_line() is some(line) {
     reply = session.reply(line.utf8_lossy())
@@ -19,7 +21,7 @@ fn converse() {
 }
 
 fn main() -> u8 {
-  _ = cli.read<Options>("conduct") catch e { return cli.report(e) }
-  converse() catch e { return io.report(2, "conduct: {e}") }
+  options = cli.read<Options>("conduct") catch e { return cli.report(e) }
+  converse(options.seed) catch e { return io.report(2, "conduct: {e}") }
   0
 }

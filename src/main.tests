@@ -29,3 +29,11 @@ test "the greeting's suggestions all work" with scenarios {
 test "an unknown option is refused" with scenarios {
   with_tool(() => { expect run_command("--loud").exit_code == 2 })
 }
+
+test "a seed gives other words, and the score names it" with scenarios {
+  with_tool(() => {
+    printed = run_command("--seed 7", input: "words\nscore\n").stdout
+    expect printed.contains("sun*") and not printed.contains("sina")
+    expect printed.contains("# Play it again with --seed 7.\n")
+  })
+}

@@ -4,6 +4,7 @@ import ./changes { Change }
 import ./choir { Choir, Direction, Section, Silenced }
 import ./directions { describe, read_direction }
 import ./help
+import ./invention { invent_roots }
 import ./layout { name_sections }
 import ./news
 import ./phrases { Phrase, Unclear }
@@ -16,13 +17,17 @@ import ./vocabulary { founding_roots }
 
 // `led` has the sections that hear a line which isn't addressed to anyone.
 pub type Session {
+  seed: Int?,
   choir: Choir,
   led: Sections = Section.all,
   chats: Size = 0,
   pub readonly is_over: Bool = false,
 }
 
-pub fn Session.new() -> Session { Session { choir: Choir(founding_roots()) } }
+pub fn Session.new(seed: Int? = none) -> Session {
+  roots = if seed is some(number) { invent_roots(number) } else { founding_roots() }
+  Session { seed, choir: Choir(roots) }
+}
 
 // Returns whole lines, or nothing for a blank line or a comment.
 pub fn Session.reply(edit self, line: Str) -> Text {
@@ -73,7 +78,7 @@ fn Session.obey(edit self, edit phrase: Phrase) -> Text {
       text
     }
     "dialects" => survey.report(@choir)
-    "score" => recitals.score(@choir)
+    "score" => recitals.score(@choir, @seed)
     "undo" => {
       phrase.finish()
       undone = @choir.undo() else fail Unclear { message: "There's no direction to take back." }

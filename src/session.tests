@@ -113,10 +113,11 @@ fn replay(history: Str) -> Text {
 }
 
 test "replaying any word's printed history gives the word in the printed list" (
+  seed: Int?,
   moves: Moves,
   section: Section,
 ) {
-  var session = Session()
+  var session = Session(seed)
   for move in moves { _ = session.reply(move.line()) }
 
   listed = session.reply("words {section.name}").replace("*", "").cut('\n').1 else panic("no list")
@@ -183,8 +184,8 @@ expect play(["drop z", "altos: drop h", "undo"])
 
 expect play(["undo"]) == "There's no direction to take back.\n"
 
-test "the printed score leads a new choir to the same speech" (moves: Moves) {
-  var first = Session(), second = Session()
+test "the printed score leads a new choir to the same speech" (seed: Int?, moves: Moves) {
+  var first = Session(seed), second = Session(seed)
   for move in moves { _ = first.reply(move.line()) }
   for line in first.reply("score").lines() { _ = second.reply(line) }
   expect second.choir == first.choir
