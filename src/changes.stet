@@ -1,4 +1,5 @@
 // A sound change, and what it does to one word.
+import arrays
 import ./sounds { Class, Form, Sound, pronounce }
 
 // Each verb turns a sound in `from` into the one at the same place in `to`, and leaves the rest.
@@ -18,10 +19,15 @@ pub table Verb | from: Str       | to: Str {
   nasalize     | "pbtdčjkg"      | "mmnnññŋŋ"
 }
 
-pub fn Verb.shift(self, sound: Sound) -> Sound {
-  at = pronounce(@from).find(sound) else return sound
-  pronounce(@to)[at]
+fn look_up_shift(verb: Verb, sound: Sound) -> Sound {
+  at = pronounce(verb.from).find(sound) else return sound
+  pronounce(verb.to)[at]
 }
+
+const shifts =
+  arrays.map(Verb.all, verb => arrays.map(Sound.all, sound => look_up_shift(verb, sound)))
+
+pub fn Verb.shift(self, sound: Sound) -> Sound { shifts[Int(self)][Int(sound)] }
 
 pub type Action = shift(Verb) | turn_into(Sound) | drop
 

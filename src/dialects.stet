@@ -37,19 +37,24 @@ fn collide(first: Word, second: Word) -> Bool {
 fn repair(edit words: List<Word>, year: Int) {
   for at in 0..words.size {
     rival = words[..at].first_where(earlier => collide(earlier, words[at]))?.meaning else continue
-    helper = choose_helper(words, words[at])
+    helper = words[choose_helper(words, words[at])]
     compound = Compound { rival, helper: helper.meaning, prefix: helper.form }
     words[at].extend(compound, year)
   }
 }
 
-// Chooses a word to put before `head`, so that the compound sounds like no word in use.
-fn choose_helper(words: [Word], head: Word) -> Word {
+// Finds a word to put before `head`, so that the compound sounds like no word in use.
+fn choose_helper(words: [Word], head: Word) -> Int {
   fitting = meanings(head.meaning.helpers)
-  words
-      .filter(helper => is_unused(words, helper.form + copy head.form))
-      .min_by(helper => awkwardness(helper, head, fitting))
-    else panic("the longest word makes a new compound")
+
+  // The longest word always works, since its compound is longer than any word.
+  var best = words.find_max_by(word => word.form.size) else panic("there are words")
+  for at, helper in words {
+    is_better = awkwardness(helper, head, fitting) < awkwardness(words[best], head, fitting)
+    if is_better and is_unused(words, helper.form + copy head.form) { best = at }
+  }
+
+  best
 }
 
 fn is_unused(words: [Word], form: [Sound]) -> Bool { words.all(word => word.form != form) }

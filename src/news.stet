@@ -78,9 +78,10 @@ table complaint(rival: Meaning, meaning: Meaning) -> Text {
 // Mentions the words that have just come to sound the same, and that nobody repairs.
 fn tolerated_news(dialect: Dialect, year: Int) -> Text {
   var text = ""
-  for form, alike in dialect.words.group_by(word => word.form) {
-    if alike.any(word => word.form_before(year) != alike[0].form_before(year)) {
-      names = join_with_and(alike.map(word => "{word.meaning.name}"))
+  for form, alike in Meaning.all.group_by(meaning => dialect.word(meaning).form) {
+    earlier_forms = Set.of(alike.map(meaning => dialect.word(meaning).form_before(year)))
+    if earlier_forms.size > 1 {
+      names = join_with_and(alike.map(meaning => "{meaning.name}"))
       text += "Nobody minds that {spell(form)} now means {names}.\n"
     }
   }

@@ -34,16 +34,23 @@ fn sayings_from(turn: Size) -> List<Saying> {
   Saying.all[first..] + Saying.all[..first]
 }
 
-// Quotes the saying that this year's direction lengthened most, or else altered most.
-pub fn overheard(dialect: Dialect, year: Int, turn: Size) -> Text {
-  saying = sayings_from(turn).min_by(one => {
-    words = meanings(one.words).map(meaning => dialect.word(meaning))
-    (
-      -words.count(word => word.form.size > word.form_before(year).size),
-      -words.count(word => word.form != word.form_before(year)),
-    )
-  }) else panic("there are sayings")
+// How many of the saying's words grew longer this year, and how many were altered at all.
+fn Saying.novelty(self, dialect: Dialect, year: Int) -> (Int, Int) {
+  var lengthened = 0, altered = 0
+  for meaning in meanings(@words) {
+    word = dialect.word(meaning)
+    before = word.form_before(year)
+    if word.form.size > before.size { lengthened += 1 }
+    if word.form != before { altered += 1 }
+  }
 
+  (lengthened, altered)
+}
+
+// Quotes the saying that shows this year's direction best.
+pub fn overheard(dialect: Dialect, year: Int, turn: Size) -> Text {
+  sayings = sayings_from(turn)
+  saying = sayings.max_by(one => one.novelty(dialect, year)) else panic("there are sayings")
   before = meanings(saying.words).map(meaning => spell(dialect.word(meaning).form_before(year)))
   "Overheard: \"{saying.english}\"\n"
     + "  the old say    {before.join(" ")}\n"
