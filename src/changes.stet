@@ -87,6 +87,7 @@ pub data Change {
 
 fn Change.matches(self, form: [Sound], at: Size) -> Bool {
   require at < form.size
+  claim result == is_match(self, form, at)
 
   @targets.any(pattern => pattern.has(form[at]))
     and (@stress is none or @stress == stress_at(form, at))
@@ -96,8 +97,12 @@ fn Change.matches(self, form: [Sound], at: Size) -> Bool {
 
 // Every place is judged by the word as it was, so a change never feeds on its own results.
 pub fn Change.apply(self, form: [Sound]) -> Form {
+  claim result == after_change(self, form)
+
   var changed = List<Sound>()
   for at, sound in form {
+    invariant changed == changed_prefix(self, form, at)
+
     outcome: Sound? = if @matches(form, at) { @action.outcome(sound) } else { sound }
     if outcome is some(kept) { changed.push(kept) }
   }
@@ -112,4 +117,51 @@ pub fn Change.can_alter(self) -> Bool {
       and (@stress is none or Class.vowel.has(sound))
       and @action.outcome(sound) != sound
   })
+}
+
+// What a change means, for the claims. It's kept apart from the code above on purpose.
+
+spec fn is_named(patterns: [Pattern], sound: Sound) -> Bool {
+  any pattern in patterns {
+    match pattern {
+      :sound(named) => named == sound
+      :classes(classes) => every class in classes { class.has(sound) }
+    }
+  }
+}
+
+spec fn fits_side(side: Side, form: [Sound], at: Int) -> Bool {
+  (side.patterns.size == 0 and not side.or_edge)
+    or if 0 <= at < form.size { is_named(side.patterns, form[at]) } else { side.or_edge }
+}
+
+spec fn is_match(change: Change, form: [Sound], at: Int) -> Bool {
+  0 <= at < form.size
+    and is_named(change.targets, form[at])
+    and fits_side(change.left, form, at - 1)
+    and fits_side(change.right, form, at + 1)
+    and if change.stress is some(stress) {
+      Class.vowel.has(form[at])
+        and (stress == :stressed) == every sound in form[..at] { not Class.vowel.has(sound) }
+    } else {
+      true
+    }
+}
+
+// What the first `count` sounds of the word become.
+spec fn changed_prefix(change: Change, form: [Sound], count: Int) -> [Sound] {
+  if count <= 0 or count > form.size { return [] }
+  earlier = changed_prefix(change, form, count - 1)
+  sound = form[count - 1]
+  if not is_match(change, form, count - 1) { return earlier + [sound] }
+
+  match change.action {
+    :shift(verb) => earlier + [verb.shift(sound)]
+    :turn_into(other) => earlier + [other]
+    :drop => earlier
+  }
+}
+
+pub spec fn after_change(change: Change, form: [Sound]) -> [Sound] {
+  changed_prefix(change, form, form.size)
 }

@@ -1,6 +1,6 @@
 // One word in one section's speech, with everything that has happened to it.
-import ./changes { Change }
-import ./sounds { Form }
+import ./changes { Change, after_change }
+import ./sounds { Form, Sound }
 import ./vocabulary { Meaning }
 
 // The word sounded like `rival`, so the singers put `helper`, then pronounced `prefix`, before it.
@@ -17,6 +17,35 @@ pub type Word {
   pub readonly steps: List<Step>,
   pub readonly form: Form,
 }
+  // Replaying the history gives the present form, and passes through each form that it records.
+  claim @form == replayed(@root, @steps)
+  claim every at, step in @steps { step.form == replayed(@root, @steps[..at + 1]) }
+
+// Follows the causes alone, and ignores the forms that the steps record.
+pub spec fn replayed(root: [Sound], steps: [Step]) -> [Sound] {
+  last = steps.last() else return root
+  before = replayed(root, steps[..steps.size - 1])
+  match last.cause {
+    :change(change) => after_change(change, before)
+    :compound(compound) => compound.prefix + before
+  }
+}
+
+// The word has followed the change, and nothing else has happened to it.
+pub spec fn has_undergone(before: Word, after: Word, change: Change) -> Bool {
+  after.meaning == before.meaning
+    and after.root == before.root
+    and after.form == after_change(change, before.form)
+    and if after.form == before.form {
+      after.steps == before.steps
+    } else {
+      adds_step(before, after) and after.steps[before.steps.size].cause == :change(change)
+    }
+}
+
+pub spec fn adds_step(before: Word, after: Word) -> Bool {
+  after.steps.size == before.steps.size + 1 and after.steps[..before.steps.size] == before.steps
+}
 
 pub fn Word.new(meaning: Meaning, root: Form) -> Word {
   Word { meaning, root, steps: [], form: root }
@@ -24,17 +53,20 @@ pub fn Word.new(meaning: Meaning, root: Form) -> Word {
 
 // A change that leaves the word as it was isn't part of its history.
 pub fn Word.undergo(edit self, change: Change, year: Int) {
+  claim has_undergone(old self, self, change)
+
   form = change.apply(@form)
-  if form != @form { @take_step(Step { year, cause: :change(change), form }) }
+  if form == @form { return }
+  @steps.push(Step { year, cause: :change(change), form })
+  @form = form
 }
 
 pub fn Word.extend(edit self, compound: Compound, year: Int) {
-  @take_step(Step { year, cause: :compound(compound), form: compound.prefix + @form })
-}
+  claim @meaning == old @meaning and @root == old @root and @form == compound.prefix + old @form
+  claim adds_step(old self, self) and @steps[(old @steps).size].cause == :compound(compound)
 
-fn Word.take_step(edit self, take step: Step) {
-  @form = step.form
-  @steps.push(step)
+  @form = compound.prefix + @form
+  @steps.push(Step { year, cause: :compound(compound), form: @form })
 }
 
 // How the word sounded before anything that happened in this year.
