@@ -1,6 +1,6 @@
 // The four sections, each with its own dialect, and the directions that they've been given.
 import ./changes { Change }
-import ./dialects { Dialect }
+import ./dialects { Dialect, has_followed, survives }
 import ./sounds { Form }
 import ./vocabulary { Meaning }
 
@@ -42,6 +42,25 @@ pub fn Choir.dialect(self, section: Section) -> read Dialect { @dialects[Int(sec
 pub fn Choir.year(self) -> Int { @score.size * years_per_direction }
 
 pub fn Choir.conduct(edit self, direction: Direction) {
+  // A direction is refused only if it would silence a word, and then it changes nothing.
+  claim succeeds == every section in direction.sections {
+    survives((old @dialects)[Int(section)], direction.change)
+  }
+
+  claim if fails { identical(self, old self) }
+
+  // The sections that it's given to follow it, and the others speak as they did.
+  claim if succeeds { @score == old @score + [direction] }
+  claim if succeeds {
+    every section: Section {
+      if direction.sections.has(section) {
+        has_followed((old @dialects)[Int(section)], @dialects[Int(section)], direction.change)
+      } else {
+        @dialects[Int(section)] == (old @dialects)[Int(section)]
+      }
+    }
+  }
+
   for section in direction.sections {
     if @dialect(section).silenced_by(direction.change) is some(meaning) {
       fail Silenced { section, meaning }

@@ -1,29 +1,85 @@
 // The speech of one section: how it follows a change, and repairs the collisions that come of it.
-import ./changes { Change }
+import ./changes { Change, after_change }
 import ./sounds { Form, Sound }
 import ./vocabulary { Meaning, meanings }
-import ./words { Compound, Word }
+import ./words { Compound, Word, adds_step, has_undergone }
 
 // The words are in the order of `Meaning.all`.
 pub type Dialect { pub readonly words: List<Word> }
+  // No word is empty, and no two important words sound the same.
+  claim every word in @words { word.form.size > 0 }
+  claim every at in 0..@words.size { not has_rival(@words, at) }
+
+// An important word sounds exactly like an important word that's listed before it.
+spec fn has_rival(words: [Word], at: Int) -> Bool {
+  0 <= at < words.size and words[at].meaning.is_important() and any other in 0..at {
+    words[other].meaning.is_important() and words[other].form == words[at].form
+  }
+}
 
 pub fn Dialect.new(roots: [Form]) -> Dialect {
   require roots.size == Meaning.all.size
+  require every at, root in roots {
+    root.size > 0 and every other in 0..at { roots[other] != root }
+  }
 
-  Dialect { words: Meaning.all.map(meaning => Word(meaning, roots[Int(meaning)])) }
+  Dialect { words: List.filled_by(roots.size, at => Word(Meaning.all[at], roots[at])) }
 }
 
 pub fn Dialect.word(self, meaning: Meaning) -> read Word { @words[Int(meaning)] }
 
 // Finds a word that the change would wear away to nothing.
 pub fn Dialect.silenced_by(self, change: Change) -> Meaning? {
+  claim (result is none) == survives(self, change)
+
   @words.first_where(word => change.apply(word.form).is_empty())?.meaning
+}
+
+pub spec fn survives(dialect: Dialect, change: Change) -> Bool {
+  every word in dialect.words { after_change(change, word.form).size > 0 }
+}
+
+// The change alone makes this important word sound like an earlier important one.
+spec fn is_confused_by(change: Change, words: [Word], at: Int) -> Bool {
+  0 <= at < words.size and words[at].meaning.is_important() and any other in 0..at {
+    words[other].meaning.is_important()
+      and after_change(change, words[other].form) == after_change(change, words[at].form)
+  }
+}
+
+// `after` has the form `head` with something put before it, and its history ends by saying so.
+spec fn is_compound_of(after: Word, head: [Sound]) -> Bool {
+  after.steps.last() is some(step)
+    and step.cause is :compound(compound)
+    and compound.prefix.size > 0
+    and after.form == compound.prefix + head
+}
+
+// Every word has undergone the change. Those that it confused have been repaired, and no others.
+pub spec fn has_followed(before: Dialect, after: Dialect, change: Change) -> Bool {
+  after.words.size == before.words.size and every at, word in before.words {
+    if is_confused_by(change, before.words, at) {
+      after.words[at].meaning == word.meaning
+        and after.words[at].root == word.root
+        and is_compound_of(after.words[at], after_change(change, word.form))
+    } else {
+      has_undergone(word, after.words[at], change)
+    }
+  }
+}
+
+spec fn remembers(before: Word, after: Word) -> Bool {
+  before.steps.size <= after.steps.size and after.steps[..before.steps.size] == before.steps
 }
 
 // Every word changes before any is repaired. Two words that only pass through the same form, as
 // when one moves into the place that the other has just left, haven't collided.
 pub fn Dialect.follow(edit self, change: Change, year: Int) {
-  require @silenced_by(change) is none
+  proved require survives(self, change)
+  claim has_followed(old self, self, change)
+
+  // No singer forgets any of a word's history.
+  claim every at, word in old @words { remembers(word, @words[at]) }
 
   for edit word in @words { word.undergo(change, year) }
   repair(edit @words, year)
@@ -33,9 +89,52 @@ fn collide(first: Word, second: Word) -> Bool {
   first.meaning.is_important() and second.meaning.is_important() and first.form == second.form
 }
 
+// The word has been compounded if it had a rival, and left alone if it hadn't.
+spec fn is_settled(before: [Word], after: [Word], at: Int) -> Bool {
+  0 <= at < before.size
+    and at < after.size
+    and if has_rival(before, at) {
+      after[at].meaning == before[at].meaning
+        and after[at].root == before[at].root
+        and is_compound_of(after[at], before[at].form)
+        and adds_step(before[at], after[at])
+    } else {
+      after[at] == before[at]
+    }
+}
+
 // Of the words that collide, the first keeps its form, and each of the others gets a compound.
 fn repair(edit words: List<Word>, year: Int) {
+  proved require every word in words { word.form.size > 0 }
+  claim words.size == (old words).size
+  claim every at in 0..words.size {
+    is_settled(old words, words, at) and not has_rival(words, at)
+  }
+
   for at in 0..words.size {
+    invariant words.size == (old words).size
+    invariant every done in 0..at {
+      is_settled(old words, words, done) and not has_rival(words, done)
+    }
+
+    invariant every later in at..words.size { words[later] == (old words)[later] }
+
+    // A new compound never sounds like a word that's still to come.
+    invariant every done in 0..at {
+      if has_rival(old words, done) {
+        every later in at..words.size { words[later].form != words[done].form }
+      }
+    }
+
+    // Some word that has been passed still has each important form that has been passed.
+    invariant every done in 0..at {
+      if (old words)[done].meaning.is_important() {
+        any keeper in 0..at {
+          words[keeper].meaning.is_important() and words[keeper].form == (old words)[done].form
+        }
+      }
+    }
+
     rival = words[..at].first_where(earlier => collide(earlier, words[at]))?.meaning else continue
     helper = words[choose_helper(words, words[at])]
     compound = Compound { rival, helper: helper.meaning, prefix: helper.form }
@@ -45,11 +144,18 @@ fn repair(edit words: List<Word>, year: Int) {
 
 // Finds a word to put before `head`, so that the compound sounds like no word in use.
 fn choose_helper(words: [Word], head: Word) -> Int {
+  proved require words.size > 0 and head.form.size > 0
+  claim 0 <= result < words.size
+  claim every word in words { word.form != words[result].form + head.form }
+
   fitting = meanings(head.meaning.helpers)
 
   // The longest word always works, since its compound is longer than any word.
   var best = words.find_max_by(word => word.form.size) else panic("there are words")
   for at, helper in words {
+    invariant 0 <= best < words.size
+    invariant every word in words { word.form != words[best].form + head.form }
+
     is_better = awkwardness(helper, head, fitting) < awkwardness(words[best], head, fitting)
     if is_better and is_unused(words, helper.form + copy head.form) { best = at }
   }
