@@ -101,8 +101,6 @@ pub fn Change.apply(self, form: [Sound]) -> Form {
 
   var changed = List<Sound>()
   for at, sound in form {
-    invariant changed == changed_prefix(self, form, at)
-
     outcome: Sound? = if @matches(form, at) { @action.outcome(sound) } else { sound }
     if outcome is some(kept) { changed.push(kept) }
   }

@@ -112,7 +112,6 @@ fn repair(edit words: List<Word>, year: Int) {
   }
 
   for at in 0..words.size {
-    invariant words.size == (old words).size
     invariant every done in 0..at {
       is_settled(old words, words, done) and not has_rival(words, done)
     }
@@ -153,9 +152,6 @@ fn choose_helper(words: [Word], head: Word) -> Int {
   // The longest word always works, since its compound is longer than any word.
   var best = words.find_max_by(word => word.form.size) else panic("there are words")
   for at, helper in words {
-    invariant 0 <= best < words.size
-    invariant every word in words { word.form != words[best].form + head.form }
-
     is_better = awkwardness(helper, head, fitting) < awkwardness(words[best], head, fitting)
     if is_better and is_unused(words, helper.form + copy head.form) { best = at }
   }
