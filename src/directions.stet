@@ -125,12 +125,16 @@ fn starts_pattern(word: Str) -> Bool {
   articles.has(word) or Sound.named(word) is not none or class_named(word) is not none
 }
 
-// "a" is an article before a class or a consonant, and anywhere else it's the vowel.
+fn is_position(word: Str) -> Bool { word is "stressed" | "unstressed" | "initial" | "final" }
+
+// "a" is an article in "a nasal" and "before a k", but it's the vowel in "every a" and "e a k".
 fn skip_article(edit phrase: Phrase) {
   next = phrase.peek(1)
+  last = phrase.previous()
+  is_in_list = articles.has(last) or is_position(last) or Sound.named(last) is not none
   is_before_noun = class_named(next) is not none
-    or next is "stressed" | "unstressed" | "initial" | "final"
-    or (Sound.named(next) is some(sound) and Class.consonant.has(sound))
+    or is_position(next)
+    or (not is_in_list and Sound.named(next) is some(sound) and Class.consonant.has(sound))
   if articles.has(phrase.peek()) or (phrase.peek() == "a" and is_before_noun) { phrase.advance() }
 }
 

@@ -31,6 +31,9 @@ test "\"a\" is told from the vowel a" {
   expect heard("raise a before a nasal") == "raise every a before a nasal"
   expect heard("drop h before a") == "drop every h before a"
   expect heard("drop h before a k") == "drop every h before k"
+  expect heard("drop e a h") == "drop every e and a and h"
+  expect heard("drop final a h") == "drop every a and h at the end"
+  expect heard("front a t before a k") == "front every t before k"
   expect heard("drop h before a, k") == "drop every h before a or k"
   expect heard("turn a e o into a after k") == "turn every a and e and o into a after k"
 }

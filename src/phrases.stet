@@ -22,6 +22,11 @@ pub fn Phrase.peek(self, ahead: Size = 0) -> Str {
   if @words.get(@at + ahead) is some(word) { word } else { "" }
 }
 
+// Returns the word that was read last, or "" at the start of the line.
+pub fn Phrase.previous(self) -> Str {
+  if @words.get(@at - 1) is some(word) { word } else { "" }
+}
+
 pub fn Phrase.advance(edit self) { @at += 1 }
 
 // Reads the next word if it's one of these.
