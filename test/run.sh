@@ -1,6 +1,41 @@
 #!/bin/sh
-# Plays the built program, $PROGRAM, through a pipe.
+# Plays the built program, $PROGRAM, through pipes. It runs in an empty folder.
 set -eu
 
 echo sounds | "$PROGRAM" > out
 grep -q 'nasal  *m n ñ ŋ' out
+
+# Each reply arrives while the input is still open.
+mkfifo to_choir from_choir
+"$PROGRAM" < to_choir > from_choir &
+exec 3> to_choir 4< from_choir
+echo 'raise every vowel before a nasal' >&3
+timeout 20 sh -c 'while read -r line; do case $line in *"coin tirusina"*) exit 0;; esac; done; exit 1' <&4
+exec 3>&-
+cat <&4 > /dev/null
+wait $!
+
+# Bytes that aren't text, and a very long line, are answered like any other mistake.
+{ printf '\377\033[2J\n'; head -c 1000000 /dev/zero | tr '\0' x; printf '\nquit\n'; } | "$PROGRAM" > out
+[ "$(grep -c "doesn't know" out)" = 2 ]
+grep -q 'lay down the baton' out
+
+# After 100,000 years, the printed score still leads a new choir to the same words.
+for _ in $(seq 250); do
+  cat <<'LINES'
+raise every vowel before a nasal
+altos: voice every stop between vowels
+basses, tenors: drop every unstressed vowel at the end
+soften every stop after a vowel
+sopranos: lower every stressed vowel
+harden every fricative
+tenors: palatalize every consonant before a front vowel
+devoice every consonant at the start
+LINES
+done > directions
+{ cat directions; echo score; } | "$PROGRAM" --seed 3 | sed -n '/^# The score/,$p' > score
+grep -q '# year 100000$' score
+{ cat directions; echo words; } | "$PROGRAM" --seed 3 | sed -n '/^The words of/,$p' > first
+{ cat score; echo words; } | "$PROGRAM" --seed 3 | sed -n '/^The words of/,$p' > second
+[ -s first ]
+cmp first second
