@@ -17,3 +17,18 @@
 4. After a direction, no section is left with two important words that sound the same.
 5. A section that I didn't direct speaks just as it did.
 6. No everyday word is ever worn away to nothing, and a direction that's refused changes nothing.
+
+## Other rules that a user would notice
+- A direction takes 50 years for the whole choir, whoever it's given to, even if no word matches.
+- A direction that could never alter any word, such as "raise every stop", is refused as a mistake.
+- Collisions are judged after every word has changed. The word that's listed first keeps its form.
+- A compound puts another word's present form in front, and never sounds like a word in use. Singers
+  prefer a word that fits the meaning, and otherwise take the shortest that works.
+- A history leaves out the changes that didn't alter the word.
+- Sections speak one dialect whenever all of their words sound the same, so they can merge again.
+- A direction that's addressed to a singer goes to that singer's whole section. `undo`, `score` and
+  `dialects` are always about the whole choir.
+- In a list of sounds, "and", "or" and a comma all mean "any of these", apart from the "and" of
+  "between ... and ...". "a" is an article in "drop a h", so write "drop a, h" to drop both.
+- If a word's sound is spelled like an English meaning, `history` takes it as the meaning.
+- A line that isn't understood gets its reason on standard output, and the exit code stays 0.
