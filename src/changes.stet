@@ -1,5 +1,4 @@
 // A sound change, and what it does to one word.
-import arrays
 import ./sounds { Class, Form, Sound, pronounce }
 
 // Each verb turns a sound in `from` into the one at the same place in `to`, and leaves the rest.
@@ -19,13 +18,18 @@ pub table Verb | from: Str       | to: Str {
   nasalize     | "pbtdčjkg"      | "mmnnññŋŋ"
 }
 
-fn look_up_shift(verb: Verb, sound: Sound) -> Sound {
-  at = pronounce(verb.from).find(sound) else return sound
-  pronounce(verb.to)[at]
-}
+// What each verb makes of each sound, worked out once when the program is built.
+const shifts = tabulate_shifts()
 
-const shifts =
-  arrays.map(Verb.all, verb => arrays.map(Sound.all, sound => look_up_shift(verb, sound)))
+fn tabulate_shifts() -> [[Sound; Sound.all.size]; Verb.all.size] {
+  var rows = [Sound.all; Verb.all.size]
+  for verb in Verb.all {
+    results = pronounce(verb.to)
+    for at, sound in pronounce(verb.from) { rows[Int(verb)][Int(sound)] = results[at] }
+  }
+
+  rows
+}
 
 pub fn Verb.shift(self, sound: Sound) -> Sound { shifts[Int(self)][Int(sound)] }
 
