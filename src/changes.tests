@@ -1,4 +1,5 @@
 import ./model
+import ./phonetics
 import ./sounds { spell }
 
 fn after(change: Change, word: Str) -> Text { spell(change.apply(pronounce(word))) }
@@ -42,6 +43,12 @@ test "a verb moves each of its sounds, and keeps vowels and consonants apart" {
     expect verb.shift(sound) != sound
     expect Class.vowel.has(verb.shift(sound)) == Class.vowel.has(sound)
   }
+}
+
+test "a verb changes each sound's features as its name says" {
+  verb = each(Verb.all)
+  expect spell(Sound.all.map(sound => verb.shift(sound)))
+    == Sound.all.map(sound => phonetics.shifted(verb.name, sound.letter)).join("")
 }
 
 test "a change that's said to be idle alters no word" (change: Change, form: Form) {

@@ -1,11 +1,12 @@
 // A slow, plain account of sound changes, written from the rules that README.md gives. It works on
-// printed letters, and calls nothing of the code that it checks. It only shares the tables.
+// printed letters, and calls nothing of the code that it checks. It has its own tables too.
 import ./changes { Change, Pattern, Side }
+import ./phonetics
 
 fn fits(patterns: [Pattern], letter: Str) -> Bool {
   patterns.any(pattern => match pattern {
     :sound(sound) => sound.letter == letter
-    :classes(classes) => classes.all(class => class.letters.contains(letter))
+    :classes(classes) => classes.all(class => phonetics.is_in(class.name, letter))
   })
 }
 
@@ -17,13 +18,7 @@ fn replacement(change: Change, letter: Str) -> Text {
   match change.action {
     :drop => ""
     :turn_into(sound) => sound.letter
-    :shift(verb) => {
-      for at, from in verb.from.char_list() {
-        if "{from}" == letter { return "{verb.to.char_list()[at]}" }
-      }
-
-      letter
-    }
+    :shift(verb) => phonetics.shifted(verb.name, letter)
   }
 }
 
@@ -31,7 +26,7 @@ pub fn changed(change: Change, word: Str) -> Text {
   letters = "#{word}#".char_list().map(letter => "{letter}")
   var output = "", vowels_seen = 0
   for at in 1..letters.size - 1 {
-    is_vowel = "aeiouüöə".contains(letters[at])
+    is_vowel = phonetics.is_in("vowel", letters[at])
     if is_vowel { vowels_seen += 1 }
     stress_fits = match change.stress {
       none => true

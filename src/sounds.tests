@@ -1,3 +1,5 @@
+import ./phonetics
+
 test "a printed word reads back as the same sounds" (form: Form) {
   expect pronounce(spell(form)) == form
 }
@@ -20,4 +22,12 @@ test "a vowel has one height, and a consonant has one manner and one voicing" {
   expect count_classes(sound, [:high, :mid, :low]) == vowels
   expect count_classes(sound, [:stop, :fricative, :nasal, :liquid, :glide]) == consonants
   expect count_classes(sound, [:voiced, :voiceless]) == consonants
+}
+
+expect Map.of(Sound.all, sound => ("{sound.letter}", "{sound.name}")) == phonetics.typed
+
+test "a class has just the sounds with that feature" {
+  class = each(Class.all)
+  expect spell(Sound.all.filter(sound => class.has(sound)))
+    == spell(Sound.all.filter(sound => phonetics.is_in(class.name, sound.letter)))
 }
