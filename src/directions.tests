@@ -1,3 +1,6 @@
+import ./model
+import ./wording { meaning_of }
+
 fn read(line: Str) -> Change {
   var phrase = Phrase(line)
   read_direction(edit phrase) else fail Unclear { message: "no verb" }
@@ -58,4 +61,56 @@ test "a printed direction reads back as the same change" (change: Change) {
   } else {
     expect heard(describe(change)).starts_with("The choir has no such sound")
   }
+}
+
+test "a printed direction says what the change does" (change: Change) {
+  expect meaning_of(describe(change)) == change
+}
+
+// The vowel a is the awkward one, since it's also an article.
+const few_lists: List<List<Pattern>> = [
+  [:sound(:a)],
+  [:sound(:a), :sound(:k)],
+  [:classes([:vowel])],
+  [:classes([:voiceless, :stop]), :sound(:a)],
+]
+
+fn few_sides() -> List<Side> {
+  none_named: List<List<Pattern>> = [[]]
+  (none_named + few_lists).flat_map(patterns => {
+    [false, true].map(or_edge => Side { patterns, or_edge })
+  })
+}
+
+test "every shape of direction is printed as it's meant, and read as it's printed" {
+  action = each(Action.drop, :shift(:front), :turn_into(:a))
+  stress: Stress? = each(none, :stressed, :unstressed)
+  for targets in few_lists {
+    for left in few_sides() {
+      for right in few_sides() {
+        change = Change { action, targets, stress, left, right }
+        expect meaning_of(describe(change)) == change
+        expect read(describe(change)) == change
+      }
+    }
+  }
+}
+
+// Worked by hand, so that the wording is tied to real words and not just to a Change.
+fn said(line: Str, word: Str) -> Text { model.changed(read(line), word) }
+
+test said {
+  "drop t after s", "tsatstast"                   => "tsatsas"
+  "drop t before s", "tsatstast"                  => "sastast"
+  "drop t between a and s", "tsatstast"           => "tsastast"
+  "drop t between s and a", "tsatstast"           => "tsatsast"
+  "drop t at the start", "tsatstast"              => "satstast"
+  "drop initial t", "tsatstast"                   => "satstast"
+  "drop t at the beginning of words", "tsatstast" => "satstast"
+  "drop t at the end", "tsatstast"                => "tsatstas"
+  "drop t after a or at the start", "tsatstast"   => "sastast"
+  "drop t before a or at the end", "tsatstast"    => "tsatsas"
+  "drop stressed a", "tsatstast"                  => "tststast"
+  "drop unstressed a", "tsatstast"                => "tsatstst"
+  "turn t into s", "tsatstast"                    => "ssasssass"
 }

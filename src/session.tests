@@ -1,7 +1,8 @@
 import ./choir { Singer }
-import ./helpers { Moves, direction }
+import ./helpers { Moves }
 import ./model
 import ./vocabulary { Meaning }
+import ./wording { meaning_of }
 
 // The reply to the last of these lines.
 fn play(lines: [Str]) -> Text {
@@ -102,7 +103,7 @@ fn replay(history: Str) -> Text {
     } else if cells[3] == "put" {
       "{cells[4]}{form}"
     } else {
-      model.changed(direction(cells[3..].join(" ")), form)
+      model.changed(meaning_of(cells[3..].join(" ")), form)
     }
 
     expect cells[2] == form
