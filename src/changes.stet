@@ -114,11 +114,31 @@ pub fn Change.apply(self, form: [Sound]) -> Form {
 
 // Says whether the change could alter any word at all, which "raise every stop" couldn't.
 pub fn Change.can_alter(self) -> Bool {
-  Sound.all.any(sound => {
+  @has_a_place() and Sound.all.any(sound => {
     @targets.any(pattern => pattern.has(sound))
       and (@stress is none or Class.vowel.has(sound))
       and @action.outcome(sound) != sound
   })
+}
+
+// Says whether any word could meet the conditions on both sides. The stressed vowel is the first,
+// so it never follows a vowel, and an unstressed one never begins a word.
+fn Change.has_a_place(self) -> Bool {
+  can_be_first = @left.allows(none) and @stress != :unstressed
+  can_follow = Sound.all.any(sound => {
+    @left.allows(sound) and not (@stress == :stressed and Class.vowel.has(sound))
+  })
+
+  (can_be_first or can_follow)
+    and (@right.allows(none) or Sound.all.any(sound => @right.allows(sound)))
+}
+
+// A direction that's refused as a mistake wouldn't have altered any word.
+pub proof fn idle_change_alters_nothing(change: Change, form: Form) {
+  require not change.can_alter()
+  claim after_change(change, form) == form
+
+  prove every count in 0..=form.size { changed_prefix(change, form, count) == form[..count] }
 }
 
 // What a change means, for the claims. It's kept apart from the code above on purpose.

@@ -55,6 +55,18 @@ test "a change that's said to be idle alters no word" (change: Change, form: For
   if not change.can_alter() { expect change.apply(form) == form }
 }
 
+test "a change is said to be idle whenever no word could be altered" (change: Change) {
+  expect change.can_alter() == model.could_alter(change)
+}
+
+test "stress rules out some of what could come before a vowel" {
+  stress: Stress? = each(none, :stressed, :unstressed)
+  patterns: List<Pattern> = each([], [:sound(:a)], [:sound(:t)], [:sound(:a), :sound(:t)])
+  left = Side { patterns, or_edge: each(false, true) }
+  change = Change { action: :drop, targets: [:sound(each(Sound.e, :k))], stress, left }
+  expect change.can_alter() == model.could_alter(change)
+}
+
 expect not Change { action: :shift(:raise), targets: [:classes([:stop])] }.can_alter()
 expect Change { action: :shift(:voice), targets: [:classes([:stop])] }.can_alter()
 

@@ -43,3 +43,25 @@ pub fn changed(change: Change, word: Str) -> Text {
 
   output
 }
+
+// Tries each letter in short words, with each kind of neighbor that the change could ask for.
+pub fn could_alter(change: Change) -> Bool {
+  var starts: List<Text> = [""], ends: List<Text> = [""]
+  letters = phonetics.typed.keys()
+  for class in ["vowel", "consonant"] {
+    kind = letters.filter(letter => phonetics.is_in(class, letter))
+    if kind.first_where(letter => side_fits(change.left, letter)) is some(letter) {
+      starts.extend([letter, "a{letter}"])
+    }
+
+    if kind.first_where(letter => side_fits(change.right, letter)) is some(letter) {
+      ends.push(letter)
+    }
+  }
+
+  letters.filter(letter => fits(change.targets, letter)).any(letter => {
+    starts.any(
+      start => ends.any(end => changed(change, start + letter + end) != start + letter + end)
+    )
+  })
+}

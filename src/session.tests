@@ -41,6 +41,8 @@ expect play(["drop vowels and nasals"])
   .starts_with("The sopranos refuse: nothing would be left of ama")
 
 expect play(["raise every stop"]).contains("could never alter a word")
+expect play(["drop unstressed initial vowels"]).contains("could never alter a word")
+expect play(["raise stressed vowels after a vowel"]).contains("could never alter a word")
 expect play(["dance\u{1b}"]) == "The choir doesn't know \"dance\u{fffd}\". Try \"help\".\n"
 expect play(["  # a comment"]) == ""
 
