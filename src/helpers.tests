@@ -2,6 +2,7 @@ import ./changes { Change }
 import ./choir { Direction, Section }
 import ./directions { describe, read_direction }
 import ./phrases { Phrase }
+import ./wording { meaning_of }
 
 pub fn direction(line: Str) -> Change {
   var phrase = Phrase(line)
@@ -25,15 +26,24 @@ pub table Common | line: Str {
   one_consonant  | "turn every consonant into t"
 }
 
+// Each of the four bits stands for a section, so this draws one, two, three or all of them.
+pub type Seats = Int where 1 <= it <= 15
+
+pub fn sections_of(seats: Seats) -> List<Section> {
+  Section.all.filter(section => ((seats >> Int(section)) & 1) == 1)
+}
+
 pub type Choice = common(Common) | generated(Change)
-pub data Move { section: Section?, choice: Choice }
+
+// A move with no seats is addressed to nobody, and goes to the sections that are being led.
+pub data Move { seats: Seats?, choice: Choice }
 pub type Moves = List<Move> where it.size <= 12
 
-pub fn Move.direction(self) -> Direction {
+pub fn Move.direction(self, led: [Section] = Section.all) -> Direction {
   Direction {
-    sections: if @section is some(one) { [one] } else { copy Section.all },
+    sections: if @seats is some(seats) { sections_of(seats) } else { copy led },
     change: match @choice {
-      :common(common) => direction(common.line)
+      :common(common) => meaning_of(common.line)
       :generated(change) => change
     },
   }

@@ -65,3 +65,10 @@ pub fn could_alter(change: Change) -> Bool {
     )
   })
 }
+
+// False if the change names a kind of sound that the choir doesn't have, such as a voiceless vowel.
+pub fn names_real_sounds(change: Change) -> Bool {
+  (change.targets + change.left.patterns + change.right.patterns).all(pattern => {
+    phonetics.typed.any((letter, _) => fits([pattern], letter))
+  })
+}

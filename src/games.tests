@@ -1,0 +1,244 @@
+// Plays whole games through `Session.reply`, and compares what's printed with a plain model.
+import ./choir { Direction, Section }
+import ./directions { describe }
+import ./helpers { Move, Seats, sections_of }
+import ./model
+import ./session { Session }
+import ./speech { Entry, Speech, followed, forms, founded }
+import ./wording { meaning_of }
+
+// Something that the conductor does before a move.
+pub type Aside = lead(Seats) | undo
+
+// How the sections are called.
+pub type Manner = by_section | by_singer | in_a_sentence
+
+pub data Turn { aside: Aside?, move: Move, manner: Manner }
+pub type Turns = List<Turn> where it.size <= 10
+
+// `eras` has each section's speech in the year 0, and after each direction of the score.
+pub type Game {
+  session: Session,
+  led: List<Section> = Section.all,
+  pub readonly score: List<Direction> = [],
+  eras: List<List<Speech>>,
+}
+
+pub fn Game.new(seed: Int? = none) -> Game {
+  var session = Session(seed)
+  cells = session.reply("words").lines()[1..].join(" ").words().map(cell => "{cell}")
+  founders = founded(cells.chunks(2).map(pair => pair[1]))
+  Game { session, eras: [List.filled(4, founders)] }
+}
+
+pub fn Game.ask(edit self, line: Str) -> Text { @session.reply(line) }
+
+pub fn Game.year(self) -> Int { 50 * @score.size }
+
+pub fn Game.speech(self, section: Section) -> Speech { @eras[@score.size][Int(section)] }
+
+// Groups the sections that say every word alike.
+pub fn Game.dialects(self) -> List<List<Section>> {
+  Section.all
+    .map(one => Section.all.filter(other => forms(@speech(other)) == forms(@speech(one))))
+    .group_by(group => group)
+    .keys()
+}
+
+pub fn played(seed: Int?, turns: Turns) -> Game {
+  var game = Game(seed)
+  for turn in turns {
+    match turn.aside {
+      some(:lead(seats)) => game.lead(sections_of(seats), turn.manner)
+      some(:undo) => game.undo()
+      none => {}
+    }
+
+    given = turn.move.direction(game.led)
+    address: Text = if turn.move.seats is none {
+      ""
+    } else {
+      addressed(given.sections, turn.manner)
+    }
+
+    game.direct(address + describe(given.change), given)
+  }
+
+  game
+}
+
+fn called(sections: [Section], manner: Manner) -> Text {
+  match manner {
+    :by_section => sections.map(section => section.name).join(", ")
+    :by_singer => sections.reversed().map(one => ["Lio", "Noor", "Ivo", "Orso"][Int(one)]).join(" ")
+    :in_a_sentence => "the {listed(sections)}"
+  }
+}
+
+fn addressed(sections: [Section], manner: Manner) -> Text {
+  names = called(sections, manner)
+  if manner == :in_a_sentence { "tell {names} to " } else { "{names}: " }
+}
+
+pub fn with_and(items: [Text]) -> Text {
+  var text = ""
+  for at, item in items {
+    text += if at == 0 { "" } else if at == items.size - 1 { " and " } else { ", " }
+    text += item
+  }
+
+  text
+}
+
+pub fn listed(sections: [Section]) -> Text {
+  if sections.size == 4 { "whole choir" } else { with_and(sections.map(one => "{one.name}")) }
+}
+
+pub fn joined(sections: [Section]) -> Text { sections.map(section => section.name).join("+") }
+
+// The words of the text, without its layout.
+pub fn squeezed(text: Str) -> Text { text.words().list().join(" ") }
+
+// Checks that the text is `start`, then wording that means the direction's change, and then `end`.
+fn expect_worded(text: Str, start: Str, given: Direction, end: Str) {
+  expect text.starts_with(start) and text.ends_with(end)
+  expect meaning_of(text.trim_prefix(start).trim_suffix(end)) == given.change
+}
+
+fn Game.lead(edit self, sections: [Section], manner: Manner) {
+  expect @ask("lead {called(sections, manner)}") == "You turn to the {listed(sections)}.\n"
+  @led = sections
+}
+
+fn Game.undo(edit self) {
+  reply = @ask("undo")
+  undone = @score.pop() else {
+    expect reply == "There's no direction to take back.\n"
+    return
+  }
+
+  _ = @eras.pop()
+  start = "It's the year {@year()} again. You never taught the {listed(undone.sections)} to "
+  expect_worded(reply, start, undone, ".\n")
+}
+
+fn Game.direct(edit self, line: Str, given: Direction) {
+  reply = @ask(line)
+  if not model.names_real_sounds(given.change) {
+    expect reply.starts_with("The choir has no such sound")
+    return
+  }
+
+  if not model.could_alter(given.change) {
+    expect reply.contains(" could never alter a word.")
+    return
+  }
+
+  var era = @eras[@score.size]
+  for section in given.sections {
+    before = @speech(section)
+    if before.first_where(entry => model.changed(given.change, entry.form) == "") is some(lost) {
+      expect reply
+        == "The {section.name} refuse: nothing would be left of {lost.form}, "
+          + "\"{lost.name}\". Nobody's speech has changed.\n"
+      return
+    }
+
+    era[Int(section)] = followed(before, given.change, @year() + 50)
+  }
+
+  @score.push(given)
+  @eras.push(era)
+  start = "Year {@year()}. You teach the {listed(given.sections)} to "
+  expect_worded(reply.lines()[0], start, given, ".")
+}
+
+fn Game.expect_words(edit self) {
+  groups = @dialects()
+  var expected = "The words of the whole choir in the year {@year()} (* is important):"
+  if groups.size > 1 {
+    expected += " " + groups.map(group => joined(group)).join(" ")
+  }
+
+  columns = groups.map(group => @speech(group[0]))
+  for at, entry in columns[0] {
+    expected += " {entry.name}{if entry.is_important() { "*" } else { "" }} "
+    expected += columns.map(column => column[at].form).join(" ")
+  }
+
+  expect squeezed(@ask("words all")) == expected
+}
+
+fn expect_history(printed: Str, entry: Entry) {
+  rows = printed.lines()[1..].map(line => squeezed(line))
+  expect rows.size == entry.events.size + 2
+  expect rows[0] == "year 0 {entry.root} the founders' word for \"{entry.name}\""
+  for at, event in entry.events {
+    start = "year {event.year} {event.form} "
+    match event.cause {
+      :change(change) => expect_worded(rows[at + 1], start, Direction { sections: [], change }, "")
+      :repair(repair) => expect rows[at + 1]
+        == start
+          + "put {repair.prefix} (\"{repair.helper}\") in front, to tell it from \"{repair.rival}\""
+    }
+  }
+
+  expect rows.last() == "Today we say {entry.form}, \"{entry.gloss}\"."
+}
+
+fn Game.expect_histories(edit self, section: Section) {
+  for entry in @speech(section) {
+    expect_history(@ask("{section.name}: history {entry.name}"), entry)
+  }
+}
+
+fn Game.expect_score(edit self) {
+  lines = @ask("score").lines().filter(line => not line.starts_with("#")).map(line => "{line}")
+  expect lines.size == @score.size
+  for at, given in @score {
+    expect_worded(lines[at], "{listed(given.sections)}: ", given, "  # year {50 * (at + 1)}")
+  }
+}
+
+test "a drawn game goes as the model says" (seed: Int?, turns: Turns) {
+  var game = played(seed, turns)
+  game.expect_words()
+  game.expect_score()
+  for section in Section.all { game.expect_histories(section) }
+}
+
+// Gives these directions, each to the sections in its seats.
+pub fn scripted(lines: [(Seats, Str)]) -> Game {
+  var game = Game()
+  for (seats, line) in lines {
+    given = Direction { sections: sections_of(seats), change: meaning_of(line) }
+    game.direct(addressed(given.sections, :by_section) + line, given)
+  }
+
+  game
+}
+
+test "a direction reaches any choice of sections, however they're called" {
+  seats = each(1..=15)
+  move = Move { seats, choice: :common(:drop_h) }
+  manner = each(Manner.all)
+  turn = each(
+    Turn { aside: none, move, manner },
+    Turn { aside: :lead(seats), move: Move { ..move, seats: none }, manner },
+  )
+  var game = played(none, [turn])
+  game.expect_words()
+}
+
+// Here many words collide at once, and the helpers that fit run out.
+test "the singers repair as the model says when every word has become the same" {
+  var game = scripted([
+    (1, "turn every consonant and vowel into a"),
+    (1, "drop every a after a"),
+    (1, "drop every a between a and a"),
+    (1, "turn every a into t at the start"),
+    (1, "drop every a at the end"),
+  ])
+  game.expect_words()
+  game.expect_histories(:sopranos)
+}
