@@ -3,6 +3,8 @@ import ./choir { Direction, Section }
 import ./directions { describe }
 import ./helpers { Move, Seats, sections_of }
 import ./model
+import ./prose { joined, listed, squeezed }
+import ./reports { expect_news }
 import ./session { Session }
 import ./speech { Entry, Speech, followed, forms, founded }
 import ./wording { meaning_of }
@@ -80,25 +82,6 @@ fn addressed(sections: [Section], manner: Manner) -> Text {
   if manner == :in_a_sentence { "tell {names} to " } else { "{names}: " }
 }
 
-pub fn with_and(items: [Text]) -> Text {
-  var text = ""
-  for at, item in items {
-    text += if at == 0 { "" } else if at == items.size - 1 { " and " } else { ", " }
-    text += item
-  }
-
-  text
-}
-
-pub fn listed(sections: [Section]) -> Text {
-  if sections.size == 4 { "whole choir" } else { with_and(sections.map(one => "{one.name}")) }
-}
-
-pub fn joined(sections: [Section]) -> Text { sections.map(section => section.name).join("+") }
-
-// The words of the text, without its layout.
-pub fn squeezed(text: Str) -> Text { text.words().list().join(" ") }
-
 // Checks that the text is `start`, then wording that means the direction's change, and then `end`.
 fn expect_worded(text: Str, start: Str, given: Direction, end: Str) {
   expect text.starts_with(start) and text.ends_with(end)
@@ -147,10 +130,22 @@ fn Game.direct(edit self, line: Str, given: Direction) {
     era[Int(section)] = followed(before, given.change, @year() + 50)
   }
 
+  dialects_before = @dialects()
   @score.push(given)
   @eras.push(era)
   start = "Year {@year()}. You teach the {listed(given.sections)} to "
-  expect_worded(reply.lines()[0], start, given, ".")
+  (first_line, some(rest)) = reply.cut('\n') else panic("not a whole line")
+  expect_worded(first_line, start, given, ".")
+
+  headline: Text = if @dialects() == dialects_before { "" } else { @headline() }
+  expect rest.ends_with(headline)
+  expect_news(rest.trim_suffix(headline), given.sections, @eras[@score.size - 1], era, @year())
+}
+
+pub fn Game.headline(self) -> Text {
+  names = @dialects().map(group => joined(group))
+  if names.size == 1 { return "The whole choir speaks alike.\n" }
+  "The choir speaks {names.size} dialects: {names.join(", ")}.\n"
 }
 
 fn Game.expect_words(edit self) {

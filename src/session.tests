@@ -25,6 +25,11 @@ test "a direction reports the altered words, the complaints and the compounds" {
     """
 }
 
+test "singers don't complain again of a collision that they've repaired" {
+  reply = play(["raise e before n", "turn w into v"])
+  expect reply.contains("It alters 3 words:") and not reply.contains("complains")
+}
+
 test "harmless homophones are mentioned once" {
   expect play(["raise o before l"]).contains("Nobody minds that suli now means reed and salt.\n")
   expect not play(["raise o before l", "raise i o u"]).contains("reed and salt")
