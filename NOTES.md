@@ -26,6 +26,9 @@
   prefer a word that fits the meaning, and otherwise take the shortest that works.
 - A history leaves out the changes that didn't alter the word.
 - Sections speak one dialect whenever all of their words sound the same, so they can merge again.
+- `dialects` calls it just an accent when two dialects share 85% of their words or more. From 60% they
+  follow each other easily, from 30% they have to speak slowly, and below that they need an
+  interpreter.
 - A direction that's addressed to a singer goes to that singer's whole section. `undo`, `score` and
   `dialects` are always about the whole choir.
 - In a list of sounds, "and", "or" and a comma all mean "any of these", apart from the "and" of
