@@ -1,6 +1,8 @@
 import ./choir { Direction }
+import ./games { Turns, played }
 import ./helpers { Moves, direction }
 import ./model
+import ./prose { squeezed }
 import ./vocabulary { founding_roots }
 
 fn song_after(lines: [Str]) -> Text {
@@ -34,4 +36,41 @@ test "the song has undergone its section's changes in order" (moves: Moves, sect
   line = recite(choir, section).lines()[0].replace(",", "")
   expect line.trim() == expected.join(" ")
   expect Meaning.all.all(meaning => not sung_form(choir, section, meaning).is_empty())
+}
+
+test "every verse and note of the printed song agrees with the model" (
+  seed: Int?,
+  turns: Turns,
+  section: Section,
+) {
+  var game = played(seed, turns), expected = List<Text>(), notes = List<Text>()
+  speech = game.speech(section)
+  heard = game.score.filter(given => given.sections.has(section))
+  for verse in Verse.all {
+    var now = List<Text>(), once = List<Text>()
+    for meaning in meanings(verse.words) {
+      entry = speech[Int(meaning)]
+      var sung = copy entry.root
+      for given in heard { sung = model.changed(given.change, sung) }
+      now.push(sung)
+      once.push(entry.root)
+      if sung != entry.form {
+        notes.push_unique("{entry.name} sung {sung} spoken {entry.form}")
+      }
+    }
+
+    expected.push("{now[..3].join(" ")}, {now[3..].join(" ")}")
+    if now != once {
+      expected.push("once: {once[..3].join(" ")}, {once[3..].join(" ")}")
+    }
+
+    expected.push("\"{verse.english}\"")
+  }
+
+  if not notes.is_empty() {
+    expected.push("The song keeps the old word where everyday speech has a compound:")
+  }
+
+  expect game.ask("{section.name}: sing").lines()[1..].map(line => squeezed(line))
+    == expected + notes
 }
