@@ -3,6 +3,7 @@ import ./choir { Direction, Section }
 import ./directions { describe }
 import ./helpers { Move, Seats, sections_of }
 import ./model
+import ./phonetics
 import ./prose { joined, listed, squeezed }
 import ./reports { expect_news }
 import ./session { Session }
@@ -200,6 +201,31 @@ test "a drawn game goes as the model says" (seed: Int?, turns: Turns) {
   game.expect_words()
   game.expect_score()
   for section in Section.all { game.expect_histories(section) }
+}
+
+fn as_typed(form: Str) -> Text {
+  form.char_list()
+    .map(letter => phonetics.typed.get("{letter}") else panic("not a letter"))
+    .join("")
+}
+
+test "any word can be asked for by its sound, as it's printed or as it's typed" (
+  seed: Int?,
+  turns: Turns,
+  section: Section,
+) {
+  var game = played(seed, turns)
+  speech = game.speech(section)
+  for wanted in Set.of(speech.flat_map(entry => [entry.form, as_typed(entry.form)])) {
+    // A meaning is preferred to a sound that's spelled the same.
+    named = speech.filter(entry => entry.name == wanted)
+    alike = speech.filter(entry => entry.form == wanted or as_typed(entry.form) == wanted)
+    printed = game.ask("{section.name}: history {wanted}")
+    expect printed.lines().filter_map(line => line.strip_prefix("  Today we say ")).join(" ")
+      == (if named.is_empty() { alike } else { named })
+        .map(entry => "{entry.form}, \"{entry.gloss}\".")
+        .join(" ")
+  }
 }
 
 // Gives these directions, each to the sections in its seats.

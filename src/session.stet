@@ -118,7 +118,8 @@ fn conduct(edit choir: Choir, sections: [Section], change: Change) -> Text {
 }
 
 fn recount(choir: Choir, edit phrase: Phrase, addressed: Audience) -> Text {
-  _ = phrase.accept(["of"])
+  // At the end of the line, "of" is the word itself, which the choir may well have.
+  if not phrase.peek(1).is_empty() { _ = phrase.accept(["of"]) }
   if phrase.is_finished() { fail phrase.expected("a word, as in \"history moon\"") }
   wanted = copy phrase.peek()
   phrase.advance()

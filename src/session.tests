@@ -91,6 +91,8 @@ test "a singer recounts a word, by its meaning or by its sound" {
 }
 
 expect play(["raise o before l", "history suli"]).count("Today we say suli") == 2
+expect play(["turn m into f", "history of"]).ends_with("Today we say of, \"mouth\".\n")
+expect play(["turn m into f", "history of of"]).ends_with("Today we say of, \"mouth\".\n")
 expect play(["altos: drop h", "history dog"]).count("recounts it") == 2
 
 expect play(["altos: drop h", "altos: history huro"])
