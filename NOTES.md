@@ -1,7 +1,7 @@
 # Notes
 
 ## Open questions about the spec
-- **Which words are "important"?** The spec doesn't say. Half of the vocabulary is marked so. A
+- **Which words are "important"?** The spec doesn't say. The first 24 of the 52 are marked so. A
   collision takes two of those, and any other pair of words may sound the same for good.
 - **What if a change would delete every sound of a word?** Sparing that word would break rule 1, and
   coining a new one would break rule 3. So the whole direction is refused.
@@ -22,8 +22,10 @@
 - A direction takes 50 years for the whole choir, whoever it's given to, even if no word matches.
 - A direction that could never alter any word, such as "raise every stop", is refused as a mistake.
 - Collisions are judged after every word has changed. The word that's listed first keeps its form.
-- A compound puts another word's present form in front, and never sounds like a word in use. Singers
-  prefer a word that fits the meaning, and otherwise take the shortest that works.
+- A compound puts another word's present form in front, and never sounds like a word in use. Words
+  are repaired in the order of the list, so one that lends its form may get a compound just after.
+- Singers prefer a helper that fits the meaning, then one that doesn't sound like the word itself,
+  and then one that isn't a compound. If none fits, they take the shortest of those that are left.
 - A history leaves out the changes that didn't alter the word.
 - Sections speak one dialect whenever all of their words sound the same, so they can merge again.
 - `dialects` calls it just an accent when two dialects share 85% of their words or more. From 60% they

@@ -4,11 +4,17 @@ import ./sounds { Form, Sound }
 import ./vocabulary { Meaning, meanings }
 import ./words { Compound, Word, adds_step, has_undergone }
 
-// The words are in the order of `Meaning.all`.
 pub type Dialect { pub readonly words: List<Word> }
+  claim is_vocabulary(@words)
+
   // No word is empty, and no two important words sound the same.
   claim every word in @words { word.form.size > 0 }
   claim every at in 0..@words.size { not has_rival(@words, at) }
+
+// There's one word for each meaning, in the order of `Meaning.all`.
+spec fn is_vocabulary(words: [Word]) -> Bool {
+  words.size == Meaning.all.size and every at, word in words { Int(word.meaning) == at }
+}
 
 // An important word sounds exactly like an important word that's listed before it.
 spec fn has_rival(words: [Word], at: Int) -> Bool {
@@ -26,7 +32,11 @@ pub fn Dialect.new(roots: [Form]) -> Dialect {
   Dialect { words: List.filled_by(roots.size, at => Word(Meaning.all[at], roots[at])) }
 }
 
-pub fn Dialect.word(self, meaning: Meaning) -> read Word { @words[Int(meaning)] }
+pub fn Dialect.word(self, meaning: Meaning) -> read Word {
+  claim result.meaning == meaning and result == @words[Int(meaning)]
+
+  @words[Int(meaning)]
+}
 
 // Finds a word that the change would wear away to nothing.
 pub fn Dialect.silenced_by(self, change: Change) -> Meaning? {
@@ -55,6 +65,39 @@ spec fn is_compound_of(after: Word, head: [Sound]) -> Bool {
     and after.form == compound.prefix + head
 }
 
+// The compound that ends the history of `after[at]` names the right words.
+spec fn is_explained(change: Change, before: [Word], after: [Word], at: Int) -> Bool {
+  compound = last_compound(after, at) else return false
+  rival = Int(compound.rival)
+  helper = Int(compound.helper)
+  if before.size != after.size or rival >= at or helper >= after.size { return false }
+
+  // The rival is an important word that the change made sound the same, and it still sounds so.
+  shared = after_change(change, before[at].form)
+  compound.rival.is_important()
+    and after_change(change, before[rival].form) == shared
+    and after[rival].form == shared
+    // The prefix is another word. Words are repaired in order, so a later one hasn't been yet.
+    and helper != at
+    and compound.prefix
+      == if helper < at { after[helper].form } else { after_change(change, before[helper].form) }
+}
+
+spec fn last_compound(words: [Word], at: Int) -> Compound? {
+  if 0 <= at < words.size
+      and words[at].steps.last() is some(step)
+      and step.cause is :compound(compound) {
+    compound
+  } else {
+    none
+  }
+}
+
+// No other word sounds like this one, not even an unimportant one.
+spec fn is_distinct(words: [Word], at: Int) -> Bool {
+  0 <= at < words.size and every other, word in words { other == at or word.form != words[at].form }
+}
+
 // Every word has undergone the change. Those that it confused have been repaired, and no others.
 pub spec fn has_followed(before: Dialect, after: Dialect, change: Change) -> Bool {
   after.words.size == before.words.size and every at, word in before.words {
@@ -62,6 +105,8 @@ pub spec fn has_followed(before: Dialect, after: Dialect, change: Change) -> Boo
       after.words[at].meaning == word.meaning
         and after.words[at].root == word.root
         and is_compound_of(after.words[at], after_change(change, word.form))
+        and is_explained(change, before.words, after.words, at)
+        and is_distinct(after.words, at)
     } else {
       has_undergone(word, after.words[at], change)
     }
@@ -98,20 +143,38 @@ spec fn is_settled(before: [Word], after: [Word], at: Int) -> Bool {
         and after[at].root == before[at].root
         and is_compound_of(after[at], before[at].form)
         and adds_step(before[at], after[at])
+        and names_its_words(before, after, at)
+        and is_distinct(after, at)
     } else {
       after[at] == before[at]
     }
 }
 
+// What `is_explained` says, of words that have already undergone the change.
+spec fn names_its_words(before: [Word], after: [Word], at: Int) -> Bool {
+  compound = last_compound(after, at) else return false
+  rival = Int(compound.rival)
+  helper = Int(compound.helper)
+  before.size == after.size
+    and rival < at
+    and compound.rival.is_important()
+    and before[rival].form == before[at].form
+    and after[rival].form == before[at].form
+    and helper < after.size
+    and helper != at
+    and compound.prefix == if helper < at { after[helper].form } else { before[helper].form }
+}
+
 // Of the words that collide, the first keeps its form, and each of the others gets a compound.
 fn repair(edit words: List<Word>, year: Int) {
-  proved require every word in words { word.form.size > 0 }
-  claim words.size == (old words).size
+  proved require is_vocabulary(words) and every word in words { word.form.size > 0 }
+  claim is_vocabulary(words)
   claim every at in 0..words.size {
     is_settled(old words, words, at) and not has_rival(words, at)
   }
 
   for at in 0..words.size {
+    invariant is_vocabulary(words)
     invariant every done in 0..at {
       is_settled(old words, words, done) and not has_rival(words, done)
     }
@@ -135,23 +198,26 @@ fn repair(edit words: List<Word>, year: Int) {
     }
 
     rival = words[..at].first_where(earlier => collide(earlier, words[at]))?.meaning else continue
-    helper = words[choose_helper(words, words[at])]
+    helper = words[choose_helper(words, at)]
     compound = Compound { rival, helper: helper.meaning, prefix: helper.form }
     words[at].extend(compound, year)
   }
 }
 
-// Finds a word to put before `head`, so that the compound sounds like no word in use.
-fn choose_helper(words: [Word], head: Word) -> Int {
-  proved require words.size > 0 and head.form.size > 0
-  claim 0 <= result < words.size
-  claim every word in words { word.form != words[result].form + head.form }
+// Finds another word to put before this one, so that the compound sounds like no word in use.
+fn choose_helper(words: [Word], head_at: Int) -> Int {
+  proved require has_rival(words, head_at) and words[head_at].form.size > 0
+  claim 0 <= result < words.size and result != head_at
+  claim every word in words { word.form != words[result].form + words[head_at].form }
 
+  head = words[head_at]
   fitting = meanings(head.meaning.helpers)
 
-  // The longest word always works, since its compound is longer than any word.
+  // The longest word always works, since its compound is longer than any word. The head can't be
+  // the first of the longest, since its rival is as long.
   var best = words.find_max_by(word => word.form.size) else panic("there are words")
   for at, helper in words {
+    if at == head_at { continue }
     is_better = awkwardness(helper, head, fitting) < awkwardness(words[best], head, fitting)
     if is_better and is_unused(words, helper.form + copy head.form) { best = at }
   }
