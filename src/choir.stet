@@ -44,7 +44,7 @@ pub fn Choir.year(self) -> Int { @score.size * years_per_direction }
 pub fn Choir.conduct(edit self, direction: Direction) {
   // A direction is refused only if it would silence a word, and then it changes nothing.
   claim succeeds == every section in direction.sections {
-    survives((old @dialects)[Int(section)], direction.change)
+    survives((old self).dialect(section), direction.change)
   }
 
   claim if fails { identical(self, old self) }
@@ -54,9 +54,14 @@ pub fn Choir.conduct(edit self, direction: Direction) {
   claim if succeeds {
     every section: Section {
       if direction.sections.has(section) {
-        has_followed((old @dialects)[Int(section)], @dialects[Int(section)], direction.change)
+        has_followed(
+          (old self).dialect(section),
+          @dialect(section),
+          direction.change,
+          50 * @score.size,
+        )
       } else {
-        @dialects[Int(section)] == (old @dialects)[Int(section)]
+        @dialect(section) == (old self).dialect(section)
       }
     }
   }

@@ -2,7 +2,7 @@
 import ./changes { Change, after_change }
 import ./sounds { Form, Sound }
 import ./vocabulary { Meaning, meanings }
-import ./words { Compound, Word, adds_step, has_undergone }
+import ./words { Compound, Word, adds_step, has_undergone, records }
 
 pub type Dialect { pub readonly words: List<Word> }
   claim is_vocabulary(@words)
@@ -58,8 +58,9 @@ spec fn is_confused_by(change: Change, words: [Word], at: Int) -> Bool {
 }
 
 // `after` has the form `head` with something put before it, and its history ends by saying so.
-spec fn is_compound_of(after: Word, head: [Sound]) -> Bool {
+spec fn is_compound_of(after: Word, head: [Sound], year: Int) -> Bool {
   after.steps.last() is some(step)
+    and step.year == year
     and step.cause is :compound(compound)
     and compound.prefix.size > 0
     and after.form == compound.prefix + head
@@ -93,22 +94,30 @@ spec fn last_compound(words: [Word], at: Int) -> Compound? {
   }
 }
 
+// Before its compound, the history gains just the change, and only if that altered the word.
+spec fn records_change_first(before: Word, after: Word, change: Change, year: Int) -> Bool {
+  count = before.steps.size
+  if after_change(change, before.form) == before.form { return after.steps.size == count + 1 }
+  after.steps.size == count + 2 and records(after, count, :change(change), year)
+}
+
 // No other word sounds like this one, not even an unimportant one.
 spec fn is_distinct(words: [Word], at: Int) -> Bool {
   0 <= at < words.size and every other, word in words { other == at or word.form != words[at].form }
 }
 
 // Every word has undergone the change. Those that it confused have been repaired, and no others.
-pub spec fn has_followed(before: Dialect, after: Dialect, change: Change) -> Bool {
+pub spec fn has_followed(before: Dialect, after: Dialect, change: Change, year: Int) -> Bool {
   after.words.size == before.words.size and every at, word in before.words {
     if is_confused_by(change, before.words, at) {
       after.words[at].meaning == word.meaning
         and after.words[at].root == word.root
-        and is_compound_of(after.words[at], after_change(change, word.form))
+        and is_compound_of(after.words[at], after_change(change, word.form), year)
+        and records_change_first(word, after.words[at], change, year)
         and is_explained(change, before.words, after.words, at)
         and is_distinct(after.words, at)
     } else {
-      has_undergone(word, after.words[at], change)
+      has_undergone(word, after.words[at], change, year)
     }
   }
 }
@@ -121,7 +130,7 @@ spec fn remembers(before: Word, after: Word) -> Bool {
 // when one moves into the place that the other has just left, haven't collided.
 pub fn Dialect.follow(edit self, change: Change, year: Int) {
   proved require survives(self, change)
-  claim has_followed(old self, self, change)
+  claim has_followed(old self, self, change, year)
 
   // No singer forgets any of a word's history.
   claim every at, word in old @words { remembers(word, @words[at]) }
@@ -135,13 +144,13 @@ fn collide(first: Word, second: Word) -> Bool {
 }
 
 // The word has been compounded if it had a rival, and left alone if it hadn't.
-spec fn is_settled(before: [Word], after: [Word], at: Int) -> Bool {
+spec fn is_settled(before: [Word], after: [Word], at: Int, year: Int) -> Bool {
   0 <= at < before.size
     and at < after.size
     and if has_rival(before, at) {
       after[at].meaning == before[at].meaning
         and after[at].root == before[at].root
-        and is_compound_of(after[at], before[at].form)
+        and is_compound_of(after[at], before[at].form, year)
         and adds_step(before[at], after[at])
         and names_its_words(before, after, at)
         and is_distinct(after, at)
@@ -170,13 +179,13 @@ fn repair(edit words: List<Word>, year: Int) {
   proved require is_vocabulary(words) and every word in words { word.form.size > 0 }
   claim is_vocabulary(words)
   claim every at in 0..words.size {
-    is_settled(old words, words, at) and not has_rival(words, at)
+    is_settled(old words, words, at, year) and not has_rival(words, at)
   }
 
   for at in 0..words.size {
     invariant is_vocabulary(words)
     invariant every done in 0..at {
-      is_settled(old words, words, done) and not has_rival(words, done)
+      is_settled(old words, words, done, year) and not has_rival(words, done)
     }
 
     invariant every later in at..words.size { words[later] == (old words)[later] }

@@ -32,15 +32,19 @@ pub spec fn replayed(root: [Sound], steps: [Step]) -> [Sound] {
 }
 
 // The word has followed the change, and nothing else has happened to it.
-pub spec fn has_undergone(before: Word, after: Word, change: Change) -> Bool {
+pub spec fn has_undergone(before: Word, after: Word, change: Change, year: Int) -> Bool {
   after.meaning == before.meaning
     and after.root == before.root
     and after.form == after_change(change, before.form)
     and if after.form == before.form {
       after.steps == before.steps
     } else {
-      adds_step(before, after) and after.steps[before.steps.size].cause == :change(change)
+      adds_step(before, after) and records(after, before.steps.size, :change(change), year)
     }
+}
+
+pub spec fn records(word: Word, at: Int, cause: Cause, year: Int) -> Bool {
+  0 <= at < word.steps.size and word.steps[at].cause == cause and word.steps[at].year == year
 }
 
 pub spec fn adds_step(before: Word, after: Word) -> Bool {
@@ -53,7 +57,7 @@ pub fn Word.new(meaning: Meaning, root: Form) -> Word {
 
 // A change that leaves the word as it was isn't part of its history.
 pub fn Word.undergo(edit self, change: Change, year: Int) {
-  claim has_undergone(old self, self, change)
+  claim has_undergone(old self, self, change, year)
 
   form = change.apply(@form)
   if form == @form { return }
@@ -63,7 +67,7 @@ pub fn Word.undergo(edit self, change: Change, year: Int) {
 
 pub fn Word.extend(edit self, compound: Compound, year: Int) {
   claim @meaning == old @meaning and @root == old @root and @form == compound.prefix + old @form
-  claim adds_step(old self, self) and @steps[(old @steps).size].cause == :compound(compound)
+  claim adds_step(old self, self) and records(self, (old @steps).size, :compound(compound), year)
 
   @form = compound.prefix + @form
   @steps.push(Step { year, cause: :compound(compound), form: @form })
