@@ -1,8 +1,11 @@
 // The four sections, each with its own dialect, and the directions that they've been given.
-import ./changes { Change }
+part proofs/choir
+
+import ./changes { Change, after_change }
 import ./dialects { Dialect, has_followed, survives }
-import ./sounds { Form }
+import ./sounds { Form, Sound }
 import ./vocabulary { Meaning }
+import ./words { Step, replayed }
 
 pub const years_per_direction = 50
 
@@ -31,6 +34,33 @@ pub data Direction { sections: List<Section>, change: Change }
 pub data Silenced { section: Section, meaning: Meaning }
 
 pub type Choir { dialects: [Dialect; 4], pub readonly score: List<Direction> }
+  // Every history follows the score: no direction is skipped, made up or out of order.
+  claim every section: Section { keeps_score(@dialects[Int(section)], @score, section) }
+
+spec fn keeps_score(dialect: Dialect, score: [Direction], section: Section) -> Bool {
+  every word in dialect.words { follows_score(word.root, word.steps, score, section) }
+}
+
+// The history has a run of steps for each direction that this section was given, and no others.
+spec fn follows_score(root: [Sound], steps: [Step], score: [Direction], section: Section) -> Bool {
+  last = score.last() else return steps.size == 0
+  earlier = score[..score.size - 1]
+  if not last.sections.has(section) { return follows_score(root, steps, earlier, section) }
+
+  any count in 0..=steps.size {
+    follows_score(root, steps[..count], earlier, section)
+      and is_run_for(last.change, 50 * score.size, replayed(root, steps[..count]), steps[count..])
+  }
+}
+
+// The run has the change if it alters this form, and then at most a compound, all in one year.
+spec fn is_run_for(change: Change, year: Int, form: [Sound], run: [Step]) -> Bool {
+  changes = if after_change(change, form) == form { 0 } else { 1 }
+  changes <= run.size <= changes + 1 and every at, step in run {
+    step.year == year
+      and if at < changes { step.cause == :change(change) } else { step.cause is :compound(_) }
+  }
+}
 
 pub fn Choir.new(roots: [Form]) -> Choir {
   founders = Dialect(roots)
@@ -72,11 +102,24 @@ pub fn Choir.conduct(edit self, direction: Direction) {
     }
   }
 
-  @score.push(direction)
-  year = @year()
+  year = @year() + years_per_direction
   for section in Section.all {
     if direction.sections.has(section) { @dialects[Int(section)].follow(direction.change, year) }
   }
+
+  prove every section: Section {
+    keeps_score(@dialects[Int(section)], @score + [direction], section)
+  } by {
+    keeps_longer_score(
+      (old @dialects)[Int(section)],
+      @dialects[Int(section)],
+      @score,
+      direction,
+      section,
+    )
+  }
+
+  @score.push(direction)
 }
 
 // Takes back the last direction, and returns it. The choir starts afresh and follows all the others

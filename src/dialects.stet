@@ -113,6 +113,7 @@ pub spec fn has_followed(before: Dialect, after: Dialect, change: Change, year: 
       after.words[at].meaning == word.meaning
         and after.words[at].root == word.root
         and is_compound_of(after.words[at], after_change(change, word.form), year)
+        and remembers(word, after.words[at])
         and records_change_first(word, after.words[at], change, year)
         and is_explained(change, before.words, after.words, at)
         and is_distinct(after.words, at)
