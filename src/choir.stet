@@ -79,6 +79,12 @@ pub fn Choir.conduct(edit self, direction: Direction) {
 
   claim if fails { identical(self, old self) }
 
+  // A refusal names a word that would really have been lost.
+  claim if fails Silenced { section, meaning } {
+    direction.sections.has(section)
+      and after_change(direction.change, @dialect(section).word(meaning).form).size == 0
+  }
+
   // The sections that it's given to follow it, and the others speak as they did.
   claim if succeeds { @score == old @score + [direction] }
   claim if succeeds {
@@ -125,9 +131,14 @@ pub fn Choir.conduct(edit self, direction: Direction) {
 // Takes back the last direction, and returns it. The choir starts afresh and follows all the others
 // again, so nothing of that one can linger.
 pub fn Choir.undo(edit self) -> Direction? {
+  claim result == (old @score).last()
+  claim if result is some(last) { @score + [last] == old @score } else { identical(self, old self) }
+
   last = copy (try @score.last())
   var earlier = Choir(@dialects[0].words.map(word => word.root))
-  for direction in @score[..@score.size - 1] {
+  for at, direction in @score[..@score.size - 1] {
+    invariant earlier.score == @score[..at]
+
     earlier.conduct(direction) catch _ { panic("the choir followed this direction before") }
   }
 

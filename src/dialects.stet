@@ -41,6 +41,7 @@ pub fn Dialect.word(self, meaning: Meaning) -> read Word {
 // Finds a word that the change would wear away to nothing.
 pub fn Dialect.silenced_by(self, change: Change) -> Meaning? {
   claim (result is none) == survives(self, change)
+  claim if result is some(meaning) { after_change(change, @word(meaning).form).size == 0 }
 
   @words.first_where(word => change.apply(word.form).is_empty())?.meaning
 }

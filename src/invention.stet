@@ -9,6 +9,11 @@ type Inventory { consonants: List<Sound>, vowels: List<Sound> }
 
 // Returns a different form for each word, in the order of `Meaning.all`.
 pub fn invent_roots(seed: Int) -> List<Form> {
+  claim result.size == Meaning.all.size
+  claim every at, root in result {
+    root.size > 0 and every other in 0..at { result[other] != root }
+  }
+
   var rng = random.new(seed), roots = List<Form>()
   inventory = Inventory {
     consonants: pronounce("ptkmnsl") + rng.sample(pronounce("bdgfvθzščxhŋrwy"), 6),

@@ -47,6 +47,12 @@ pub fn Session.reply(edit self, line: Str) -> Text {
 }
 
 fn Session.obey(edit self, edit phrase: Phrase) -> Text {
+  // A line that's refused, for whatever reason, changes nothing.
+  claim if fails { identical(self, old self) }
+
+  // Nobody's speech changes unless a direction is given or taken back, and that's one at a time.
+  claim @choir == old @choir or (@choir.score.size - (old @choir).score.size).abs() == 1
+
   _ = phrase.accept(["ask", "tell"])
   audience = read_audience(edit phrase) else Audience { sections: @led }
   _ = phrase.accept([",", "to"])
@@ -104,6 +110,10 @@ fn read_last_names(edit phrase: Phrase, otherwise: Audience) -> Audience {
 }
 
 fn conduct(edit choir: Choir, sections: [Section], change: Change) -> Text {
+  claim if succeeds {
+    choir.score.last() is some(given) and given.sections == sections and given.change == change
+  }
+
   if not change.can_alter() {
     fail Unclear {
       message: "To {describe(change)} could never alter a word. \"sounds\" shows what each verb does.",

@@ -1,8 +1,9 @@
 // The old song. It undergoes every sound change, but never takes up a compound, so it keeps the
 // confusions that everyday speech has repaired.
-import ./choir { Choir, Section }
+import ./changes { after_change }
+import ./choir { Choir, Direction, Section }
 import ./layout { indented_table }
-import ./sounds { Form, spell }
+import ./sounds { Form, Sound, spell }
 import ./vocabulary { Meaning, meanings }
 
 table Verse | words: Str                            | english: Str {
@@ -16,12 +17,20 @@ table Verse | words: Str                            | english: Str {
 // Returns the song's own form of a word. It's never empty, because one word of each collision keeps
 // its form, so some everyday word always sounds like it.
 fn sung_form(choir: Choir, section: Section, meaning: Meaning) -> Form {
+  claim result == after_score(choir.score, section, choir.dialect(section).word(meaning).root)
+
   var form = copy choir.dialect(section).word(meaning).root
   for direction in choir.score {
     if direction.sections.has(section) { form = direction.change.apply(form) }
   }
 
   form
+}
+
+spec fn after_score(score: [Direction], section: Section, root: [Sound]) -> [Sound] {
+  last = score.last() else return root
+  before = after_score(score[..score.size - 1], section, root)
+  if last.sections.has(section) { after_change(last.change, before) } else { before }
 }
 
 // A verse has two halves of three words.
