@@ -62,17 +62,37 @@ These hold for every sound change, once it has been read, and every state of the
   places that match. The other sections stay as they were.
 - Replaying the steps of a word's stored history, from its root, gives each form that's recorded
   there and then its present form. A direction only adds to a history.
+- The changes in a stored history are just those directions of the score that were given to that
+  section and altered the word, in the order of the score and with their years. That's still so
+  after `undo`, which takes just the last direction off the score.
 - A word gets a compound if, and only if, it's important and the change made it sound exactly like
   an important word that's listed before it in that section.
-- No section ever has two important words that sound the same, or an empty word. For the founding
-  vocabulary, that's checked when the program starts.
-- The choir refuses a change if, and only if, it would leave nothing of some word. Then nothing
-  changes.
+- The rival that's stored with a compound is such a word, and it keeps the form that they shared.
+  The prefix is the form that the stored helper, another word, had at that moment. The new compound
+  sounds like no other word of the section.
+- No section ever has two important words that sound the same, or an empty word. Every seed gives
+  words that are all different, and none empty. For the built-in vocabulary, that's checked when the
+  program starts.
+- The choir refuses a change if, and only if, it would leave nothing of some word, and the refusal
+  names such a word. A direction that's turned down earlier, as one that "could never alter a word",
+  wouldn't have altered any.
+- A line that's refused, for any reason, changes nothing.
+- The form in which a word is sung is its root after its section's changes, in the order of the score.
+
+The proofs begin once a line has been read, and stop before anything is printed. They take as given
+which sounds are in each class, what each verb makes of a sound, and which words are important. They
+don't say that the program never panics, or that it always finishes inventing a vocabulary.
 
 ## What's only tested
-- Reading directions, and working out whom a line addresses.
-- All that's printed. For generated games, a test replays every word's *printed* history with a
-  separate model of sound changes, and compares the result with the printed word list.
-- The tables of classes and verbs, which the proofs take as given.
-- Which word goes into a compound, and which rival a complaint names.
-- The song, the talk, the comparison of dialects, `undo`, `score` and the invented vocabularies.
+- **Whole games,** against a separate model (src/games.tests). They're drawn with any seed, address
+  any choice of sections, and use `lead` and `undo`. Each reply to a direction, with its altered
+  words and its complaints, has to match the model's. So do the word list, the score, every printed
+  history, the song, the talk and the comparison of dialects. The model shares the lists of meanings,
+  fitting helpers, verses and sayings with the program. Nothing checks their English, or that of the
+  stories in the complaints.
+- **Reading a line,** and working out whom it addresses. The tests read each printed direction with
+  a reader of their own (src/wording.tests). Other ways to word one are tried by examples.
+- **The tables of classes and verbs,** sound by sound, against phonetic features
+  (src/phonetics.tests). The model has its own list of important words.
+- That the best helper goes into a compound, that `undo` restores the very same words, that no word
+  of the song is empty, and that every direction which could never alter a word is turned down.
