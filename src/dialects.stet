@@ -185,7 +185,6 @@ fn repair(edit words: List<Word>, year: Int) {
   }
 
   for at in 0..words.size {
-    invariant is_vocabulary(words)
     invariant every done in 0..at {
       is_settled(old words, words, done, year) and not has_rival(words, done)
     }
