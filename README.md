@@ -75,8 +75,8 @@ These hold for every sound change, once it has been read, and every state of the
   program starts.
 - The choir refuses a change if, and only if, it would leave nothing of some word, and the refusal
   names such a word. A direction that's turned down earlier, as one that "could never alter a word",
-  wouldn't have altered any.
-- A line that's refused, for any reason, changes nothing.
+  wouldn't have altered any. Every other direction is taken.
+- When `Session.obey` refuses a line, for any reason, nothing has changed.
 - The form in which a word is sung is its root after its section's changes, in the order of the score.
 
 The proofs begin once a line has been read, and stop before anything is printed. They take as given

@@ -2,6 +2,7 @@
 import ./audience { Audience, Sections, read_audience }
 import ./changes { Change }
 import ./choir { Choir, Direction, Section, Silenced }
+import ./dialects { survives }
 import ./directions { describe, read_direction }
 import ./help
 import ./invention { invent_roots }
@@ -110,6 +111,10 @@ fn read_last_names(edit phrase: Phrase, otherwise: Audience) -> Audience {
 }
 
 fn conduct(edit choir: Choir, sections: [Section], change: Change) -> Text {
+  // A direction is taken unless it's idle or would silence a word, and it's taken as it was given.
+  claim succeeds
+    == (change.can_alter()
+      and every section in sections { survives((old choir).dialect(section), change) })
   claim if succeeds {
     choir.score.last() is some(given) and given.sections == sections and given.change == change
   }
