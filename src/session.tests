@@ -57,6 +57,18 @@ test "a line can be addressed to some sections" {
   expect play([line, "drop z"]).starts_with("Year 100. You teach the whole choir")
 }
 
+test "\"all the altos\" are just the altos" {
+  expect play(["tell all the altos to drop h"]).starts_with("Year 50. You teach the altos to")
+  expect play(["all basses: drop h"]).starts_with("Year 50. You teach the basses to")
+  expect play(["lead all the tenors"]) == "You turn to the tenors.\n"
+  expect play(["all the choir: drop h"]).starts_with("Year 50. You teach the whole choir to")
+}
+
+test "a line that names both the whole choir and a part of it is refused" {
+  line = each("the bass choir: drop h", "altos all drop h", "tell Tam and Ivo all to drop h")
+  expect play([line]) == "That names both the whole choir and a part of it. Name just one.\n"
+}
+
 test "the sections that are led hear the lines that follow" {
   expect play(["lead tenors", "drop h"]).starts_with("Year 50. You teach the tenors to")
   expect play(["lead tenors", "altos: drop h"]).starts_with("Year 50. You teach the altos to")
