@@ -14,7 +14,7 @@ import ./wording { meaning_of }
 pub type Aside = lead(Seats) | undo
 
 // How the sections are called.
-pub type Manner = by_section | by_singer | in_a_sentence
+pub type Manner = by_section | by_singer | in_a_sentence | all_of_each
 
 pub data Turn { aside: Aside?, move: Move, manner: Manner }
 pub type Turns = List<Turn> where it.size <= 10
@@ -75,6 +75,7 @@ fn called(sections: [Section], manner: Manner) -> Text {
     :by_section => sections.map(section => section.name).join(", ")
     :by_singer => sections.reversed().map(one => ["Lio", "Noor", "Ivo", "Orso"][Int(one)]).join(" ")
     :in_a_sentence => "the {listed(sections)}"
+    :all_of_each => sections.map(section => "all the {section.name}").join(" and ")
   }
 }
 
