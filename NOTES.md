@@ -33,6 +33,8 @@
   interpreter.
 - A direction that's addressed to a singer goes to that singer's whole section. `undo`, `score` and
   `dialects` are always about the whole choir.
+- "all the altos" means just the altos. Any other address that names both the whole choir and a part
+  of it, such as "the bass choir" or "Mira and everyone", is refused.
 - In a list of sounds, "and", "or" and a comma all mean "any of these", apart from the "and" of
   "between ... and ...". "a" is an article in "drop a h", so write "drop a, h" to drop both.
 - If a word's sound is spelled like an English meaning, `history` takes it as the meaning.

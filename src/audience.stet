@@ -1,7 +1,7 @@
 // Whom a line is addressed to, as in "altos and tenors: ..." or "ask Mira to ...".
 import ./choir { Choir, Section, Singer }
 import ./layout { name_sections }
-import ./phrases { Phrase }
+import ./phrases { Phrase, Unclear }
 
 pub type Sections = List<Section> where it.size > 0
 
@@ -10,19 +10,18 @@ pub data Audience { sections: Sections, named: List<Singer> = [] }
 
 // Reads the names that come next, if any do.
 pub fn read_audience(edit phrase: Phrase) -> Audience? {
-  var called = List<Section>(), named = List<Singer>()
+  var called = List<Section>(), named = List<Singer>(), is_whole_choir = false
   loop {
     var gap: Size = 0
-    while phrase.peek(gap) is "," | "and" | "the" | "whole" { gap += 1 }
+    while is_filler(phrase, gap) { gap += 1 }
     word = phrase.peek(gap)
     if Singer.from_name(word) is some(singer) {
       named.push(singer)
       called.push(singer.section)
-    } else if Section.all.first_where(one => word == one.name or word == one.singular)
-        is some(one) {
-      called.push(one)
+    } else if section_named(word) is some(section) {
+      called.push(section)
     } else if word is "all" | "everyone" | "choir" | "tutti" {
-      called.extend(Section.all)
+      is_whole_choir = true
     } else {
       break
     }
@@ -30,8 +29,26 @@ pub fn read_audience(edit phrase: Phrase) -> Audience? {
     for _ in 0..=gap { phrase.advance() }
   }
 
-  if called.is_empty() { return none }
+  if called.is_empty() {
+    return if is_whole_choir { Audience { sections: Section.all } } else { none }
+  }
+
+  if is_whole_choir {
+    fail Unclear { message: "That names both the whole choir and a part of it. Name just one." }
+  }
+
   Audience { sections: Section.all.filter(section => called.has(section)), named }
+}
+
+// Says whether a word that's still ahead names nobody by itself, like "all" in "all the altos".
+fn is_filler(phrase: Phrase, ahead: Size) -> Bool {
+  if phrase.peek(ahead) != "all" { return phrase.peek(ahead) is "," | "and" | "the" | "whole" }
+  noun_at = if phrase.peek(ahead + 1) == "the" { ahead + 2 } else { ahead + 1 }
+  section_named(phrase.peek(noun_at)) is not none
+}
+
+fn section_named(word: Str) -> Section? {
+  Section.all.first_where(section => word == section.name or word == section.singular)
 }
 
 // Who answers for these sections: a singer who was asked by name, or else whoever's turn it is.
