@@ -54,6 +54,19 @@ test "a direction that isn't clear is refused with the reason" {
   expect heard("drop p loudly").ends_with("but found \"loudly\".")
 }
 
+test "a sound that's named with its class isn't taken for the whole class" {
+  expect heard("drop the consonant h")
+    == "Is \"consonant h\" one thing or two? Name a sound without its class, or put a comma "
+      + "between them."
+  expect heard("turn voiced th into d").starts_with("Is \"voiced th\" one thing or two?")
+  expect heard("voice the p and t stops").starts_with("Is \"t stops\" one thing or two?")
+  expect heard("raise every a vowel").starts_with("Is \"a vowel\" one thing or two?")
+  expect heard("raise the e and a vowels").starts_with("Is \"a vowels\" one thing or two?")
+  expect heard("raise e and front u").starts_with("Is \"front u\" one thing or two?")
+  expect heard("drop nasals labials").starts_with("Is \"nasals labials\" one thing or two?")
+  expect heard("drop nasals, h") == "drop every nasal and h"
+}
+
 test "a printed direction reads back as the same change" (change: Change) {
   patterns = change.targets + change.left.patterns + change.right.patterns
   if patterns.all(pattern => Sound.all.any(sound => pattern.has(sound))) {
