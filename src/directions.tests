@@ -67,6 +67,49 @@ test "a sound that's named with its class isn't taken for the whole class" {
   expect heard("drop nasals, h") == "drop every nasal and h"
 }
 
+// A word of a list, and the letters that it stands for.
+table Term | word: Str | letters: Str | is_plural: Bool {
+  a        | "a"       | "a"          | false
+  e        | "e"       | "e"          | false
+  m        | "m"       | "m"          | false
+  vowel    | "vowel"   | "iüueöəoa"   | false
+  front    | "front"   | "iüeö"       | false
+  labial   | "labial"  | "pbfvmw"     | false
+  vowels   | "vowels"  | "iüueöəoa"   | true
+  nasals   | "nasals"  | "mnñŋ"       | true
+}
+
+// The letters that these words stand for when nothing joins them, or none if that isn't clear.
+fn meant_by(terms: [Term]) -> List<Text>? {
+  letters = Sound.all.map(sound => "{sound.letter}")
+  if terms.all(term => term.word.size == 1) {
+    return letters.filter(letter => terms.any(term => term.letters == letter))
+  }
+
+  if terms.any(term => term.word.size == 1) { return none }
+  if terms[..terms.size - 1].any(term => term.is_plural) { return none }
+  shared = letters.filter(letter => terms.all(term => term.letters.contains(letter)))
+  if shared.is_empty() { none } else { shared }
+}
+
+// The letters that the direction's last list stands for, or none if the direction is refused.
+fn last_list(line: Str) -> List<Text>? {
+  change = read(line) catch _ { return none }
+  patterns = if change.right.is_free() { copy change.targets } else { copy change.right.patterns }
+  Sound.all
+    .filter(sound => patterns.any(pattern => pattern.has(sound)))
+    .map(sound => "{sound.letter}")
+}
+
+test "words side by side are a list of single sounds or one kind of sound, or else refused" {
+  start = each("drop the", "drop initial", "drop h before every", "drop h between t and the")
+  terms: List<Term> = [each(Term.all), each(Term.all), each(Term.all)]
+  for count in 1..=terms.size {
+    line = "{start} {terms[..count].map(term => term.word).join(" ")}"
+    expect last_list(line) == meant_by(terms[..count])
+  }
+}
+
 test "a printed direction reads back as the same change" (change: Change) {
   patterns = change.targets + change.left.patterns + change.right.patterns
   if patterns.all(pattern => Sound.all.any(sound => pattern.has(sound))) {
