@@ -105,7 +105,8 @@ fn read_edge(edit phrase: Phrase) -> Text {
   if is_start { "start" } else { "end" }
 }
 
-// Reads a list such as "p t k", "p, t or k" or "a nasal or a voiced stop".
+// Reads a list such as "p t k", "p, t or k" or "a nasal or a voiced stop". Only single sounds may
+// follow each other with no joiner, since "the vowel e" isn't a list of two.
 fn read_patterns(edit phrase: Phrase, joiners: [Str]) -> List<Pattern> {
   claim if succeeds { result.size > 0 }
 
@@ -115,7 +116,16 @@ fn read_patterns(edit phrase: Phrase, joiners: [Str]) -> List<Pattern> {
     while joiners.has(phrase.peek(gap)) { gap += 1 }
     if not starts_pattern(phrase.peek(gap)) { return patterns }
     for _ in 0..gap { phrase.advance() }
-    patterns.push(read_pattern(edit phrase))
+    seam = "{phrase.previous()} {phrase.peek()}"
+    next = read_pattern(edit phrase)
+    if gap == 0 and (next is :classes(_) or patterns.last() is some(:classes(_))) {
+      fail Unclear {
+        message: "Is \"{seam}\" one thing or two? Name a sound without its class, or put a comma "
+          + "between them.",
+      }
+    }
+
+    patterns.push(next)
   }
 }
 
@@ -132,10 +142,12 @@ fn skip_article(edit phrase: Phrase) {
   next = phrase.peek(1)
   last = phrase.previous()
   is_in_list = articles.has(last) or is_position(last) or Sound.named(last) is not none
-  is_before_noun = class_named(next) is not none
+  is_before_noun = Class.from_name(next) is not none
     or is_position(next)
-    or (not is_in_list and Sound.named(next) is some(sound) and Class.consonant.has(sound))
-  if articles.has(phrase.peek()) or (phrase.peek() == "a" and is_before_noun) { phrase.advance() }
+    or (Sound.named(next) is some(sound) and Class.consonant.has(sound))
+  if articles.has(phrase.peek()) or (phrase.peek() == "a" and is_before_noun and not is_in_list) {
+    phrase.advance()
+  }
 }
 
 fn class_named(word: Str) -> Class? {
@@ -153,6 +165,7 @@ fn read_pattern(edit phrase: Phrase) -> Pattern {
   while class_named(phrase.peek()) is some(class) {
     classes.push(class)
     phrase.advance()
+    if phrase.previous() != class.name { break }  // Nothing follows a plural, as in "voiced stops".
   }
 
   if classes.is_empty() {
