@@ -67,6 +67,13 @@ test "a sound that's named with its class isn't taken for the whole class" {
   expect heard("drop nasals, h") == "drop every nasal and h"
 }
 
+test "a consonant in a list of unstressed sounds isn't quietly spared" {
+  expect heard("drop unstressed vowels and h")
+    == "The choir has no such sound as \"unstressed h\". Only a vowel is stressed or unstressed."
+  expect heard("drop stressed e, nasals").contains("no such sound as \"stressed nasal\"")
+  expect heard("drop unstressed e, high vowels") == "drop every unstressed e and high vowel"
+}
+
 // A word of a list, and the letters that it stands for.
 table Term | word: Str | letters: Str | is_plural: Bool {
   a        | "a"       | "a"          | false
