@@ -117,13 +117,16 @@ test "words side by side are a list of single sounds or one kind of sound, or el
   }
 }
 
-test "a printed direction reads back as the same change" (change: Change) {
-  patterns = change.targets + change.left.patterns + change.right.patterns
-  if patterns.all(pattern => Sound.all.any(sound => pattern.has(sound))) {
+fn expect_read_back(change: Change) {
+  if model.names_real_sounds(change) {
     expect read(describe(change)) == change
   } else {
     expect heard(describe(change)).starts_with("The choir has no such sound")
   }
+}
+
+test "a printed direction reads back as the same change" (change: Change) {
+  expect_read_back(change)
 }
 
 test "a printed direction says what the change does" (change: Change) {
@@ -136,6 +139,7 @@ const few_lists: List<List<Pattern>> = [
   [:sound(:a), :sound(:k)],
   [:classes([:vowel])],
   [:classes([:voiceless, :stop]), :sound(:a)],
+  [:classes([:high, :vowel]), :sound(:a)],
 ]
 
 fn few_sides() -> List<Side> {
@@ -153,7 +157,7 @@ test "every shape of direction is printed as it's meant, and read as it's printe
       for right in few_sides() {
         change = Change { action, targets, stress, left, right }
         expect meaning_of(describe(change)) == change
-        expect read(describe(change)) == change
+        expect_read_back(change)
       }
     }
   }

@@ -67,8 +67,12 @@ pub fn could_alter(change: Change) -> Bool {
 }
 
 // False if the change names a kind of sound that the choir doesn't have, such as a voiceless vowel.
+// Each target has to be one that some word could lose, with the stress that the change asks for.
 pub fn names_real_sounds(change: Change) -> Bool {
-  (change.targets + change.left.patterns + change.right.patterns).all(pattern => {
+  (change.left.patterns + change.right.patterns).all(pattern => {
     phonetics.typed.any((letter, _) => fits([pattern], letter))
   })
+    and change.targets.all(target => {
+      could_alter(Change { action: :drop, targets: [target], stress: change.stress })
+    })
 }
