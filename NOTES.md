@@ -37,6 +37,8 @@
   of it, such as "the bass choir" or "Mira and everyone", is refused.
 - In a list of sounds, "and", "or" and a comma all mean "any of these", apart from the "and" of
   "between ... and ...". "a" is an article in "drop a h", so write "drop a, h" to drop both.
+- "stressed", "unstressed", "initial" and "final" apply to the whole list that follows. Only vowels
+  have stress, so "drop unstressed vowels and h" is refused, and takes two directions.
 - Only single sounds may be listed with nothing between them, as in "p t k". A class right beside a
   sound, as in "the vowel e", is refused, and so is one right after a plural, as in "nasals labials".
 - If a word's sound is spelled like an English meaning, `history` takes it as the meaning.

@@ -25,6 +25,12 @@ pub fn read_direction(edit phrase: Phrase) -> Change? {
   }
 
   targets = read_patterns(edit phrase, ["and", "or", ","])
+  if stress is some(kind) and targets.first_where(target => not has_vowel(target)) is some(target) {
+    fail Unclear {
+      message: "The choir has no such sound as \"{kind.name} {noun(target)}\". Only a vowel is "
+        + "stressed or unstressed.",
+    }
+  }
 
   action: Action = match verb {
     some(shift) => :shift(shift)
@@ -34,6 +40,10 @@ pub fn read_direction(edit phrase: Phrase) -> Change? {
   var change = Change { action, targets, stress, left, right }
   while not phrase.is_finished() { read_condition(edit phrase, edit change) }
   change
+}
+
+fn has_vowel(pattern: Pattern) -> Bool {
+  Sound.all.any(sound => pattern.has(sound) and Class.vowel.has(sound))
 }
 
 fn read_new_sound(edit phrase: Phrase) -> Sound {
