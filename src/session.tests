@@ -48,6 +48,7 @@ expect play(["drop vowels and nasals"])
 expect play(["raise every stop"]).contains("could never alter a word")
 expect play(["drop unstressed initial vowels"]).contains("could never alter a word")
 expect play(["raise stressed vowels after a vowel"]).contains("could never alter a word")
+expect play(["drop vowels at the start and at the end"]).contains("could never alter a word")
 expect play(["dance\u{1b}"]) == "The choir doesn't know \"dance\u{fffd}\". Try \"help\".\n"
 expect play(["  # a comment"]) == ""
 
