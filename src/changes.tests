@@ -59,11 +59,13 @@ test "a change is said to be idle whenever no word could be altered" (change: Ch
   expect change.can_alter() == model.could_alter(change)
 }
 
-test "stress rules out some of what could come before a vowel" {
+test "stress and the edges of the word rule out some places" {
   stress: Stress? = each(none, :stressed, :unstressed)
   patterns: List<Pattern> = each([], [:sound(:a)], [:sound(:t)], [:sound(:a), :sound(:t)])
   left = Side { patterns, or_edge: each(false, true) }
-  change = Change { action: :drop, targets: [:sound(each(Sound.e, :k))], stress, left }
+  right = each(Side {}, Side { or_edge: true }, Side { patterns: [:sound(:t)], or_edge: true })
+  action = each(Action.drop, :turn_into(:o))
+  change = Change { action, targets: [:sound(each(Sound.e, :k))], stress, left, right }
   expect change.can_alter() == model.could_alter(change)
 }
 

@@ -45,6 +45,7 @@ pub fn changed(change: Change, word: Str) -> Text {
 }
 
 // Tries each letter in short words, with each kind of neighbor that the change could ask for.
+// Dropping a word's only sound doesn't count, since the choir always refuses that.
 pub fn could_alter(change: Change) -> Bool {
   var starts: List<Text> = [""], ends: List<Text> = [""]
   letters = phonetics.typed.keys()
@@ -60,9 +61,10 @@ pub fn could_alter(change: Change) -> Bool {
   }
 
   letters.filter(letter => fits(change.targets, letter)).any(letter => {
-    starts.any(
-      start => ends.any(end => changed(change, start + letter + end) != start + letter + end)
-    )
+    starts.any(start => ends.any(end => {
+      word = start + letter + end
+      changed(change, word) != word and (word != letter or changed(change, word) != "")
+    }))
   })
 }
 
