@@ -122,23 +122,31 @@ pub fn Change.can_alter(self) -> Bool {
 }
 
 // Says whether any word could meet the conditions on both sides. The stressed vowel is the first,
-// so it never follows a vowel, and an unstressed one never begins a word.
+// so it never follows a vowel, and an unstressed one never begins a word. A sound can't be
+// dropped unless it has a neighbor, since the choir never gives up a whole word.
 fn Change.has_a_place(self) -> Bool {
   can_be_first = @left.allows(none) and @stress != :unstressed
   can_follow = Sound.all.any(sound => {
     @left.allows(sound) and not (@stress == :stressed and Class.vowel.has(sound))
   })
 
-  (can_be_first or can_follow)
-    and (@right.allows(none) or Sound.all.any(sound => @right.allows(sound)))
+  can_be_last = @right.allows(none)
+  can_precede = Sound.all.any(sound => @right.allows(sound))
+
+  (can_follow and (can_be_last or can_precede))
+    or (can_be_first and (can_precede or (can_be_last and @action != :drop)))
 }
 
-// A direction that's refused as a mistake wouldn't have altered any word.
+// A direction that's refused as a mistake wouldn't have altered any word, unless by dropping its
+// only sound, which is refused anyway.
 pub proof fn idle_change_alters_nothing(change: Change, form: Form) {
   require not change.can_alter()
   claim after_change(change, form) == form
+    or (form.size == 1 and after_change(change, form).size == 0)
 
-  prove every count in 0..=form.size { changed_prefix(change, form, count) == form[..count] }
+  if form.size != 1 {
+    prove every count in 0..=form.size { changed_prefix(change, form, count) == form[..count] }
+  }
 }
 
 // What a change means, for the claims. It's kept apart from the code above on purpose.
