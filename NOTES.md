@@ -7,6 +7,18 @@
   coining a new one would break rule 3. So the whole direction is refused.
 - **Does the old song take up the new compounds?** Here it doesn't. It keeps its old words, and sings
   them with every sound change of the singer's section, as real songs do.
+- **Does "labial and velar stops" mean two kinds of stop?** Here each item of a list stands alone, so
+  it means every labial (m, f and w too) and the velar stops. The reply, "every labial and velar
+  stop", doesn't show that. Sharing the noun would change what some saved scores mean.
+- **Is "a" before a sound the vowel or an article?** Here it's an article before a consonant, so
+  "before a t k" leaves the vowel out. Before a vowel it's the vowel, so "before a u" means "before a
+  or u". The reply shows which. The alternative is to refuse both, and ask for a comma.
+- **Should "at the start and at the end" mean either place?** Here both have to hold at once.
+- **Should `history go` also recount a word that has come to sound like "go"?** Here a meaning wins,
+  so that word has to be asked for by its own meaning. Likewise "of" is skipped if anything follows
+  it, so for a word that sounds so, write `altos: history of`.
+- **Should a score set its own seed?** Here it only names it in a comment, so a score that's played
+  without its `--seed` gives another language, with no warning.
 
 ## Rules that must always hold
 1. A sound change alters every matching word of the sections that I gave it to, at every place
@@ -20,7 +32,8 @@
 
 ## Other rules that a user would notice
 - A direction takes 50 years for the whole choir, whoever it's given to, even if no word matches.
-- A direction that could never alter any word, such as "raise every stop", is refused as a mistake.
+- A direction that could never alter any word, such as "raise every stop", is refused as a mistake. So
+  is "drop h at the start and at the end", which matches only a word that's nothing but h.
 - Collisions are judged after every word has changed. The word that's listed first keeps its form.
 - A compound puts another word's present form in front, and never sounds like a word in use. Words
   are repaired in the order of the list, so one that lends its form may get a compound just after.
@@ -41,5 +54,4 @@
   have stress, so "drop unstressed vowels and h" is refused, and takes two directions.
 - Only single sounds may be listed with nothing between them, as in "p t k". A class right beside a
   sound, as in "the vowel e", is refused, and so is one right after a plural, as in "nasals labials".
-- If a word's sound is spelled like an English meaning, `history` takes it as the meaning.
 - A line that isn't understood gets its reason on standard output, and the exit code stays 0.

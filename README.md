@@ -38,6 +38,8 @@ A direction is a verb, the sounds to change, and where. Names before it address 
 - `sounds` lists the verbs and the classes of sounds, and how to type letters such as š and ŋ.
 - A change happens at every matching place at once, judged by the word as it was before.
 - A word's first vowel is stressed, and the others are unstressed. That goes for compounds too.
+- Each item of a list stands alone. Write "labial stops and velar stops", since "labial and velar
+  stops" takes in every labial. Name a sound without its class: "drop h", not "drop the consonant h".
 - All the conditions that you name have to hold. Each reply says how the direction was understood.
 
 ## Requests
@@ -75,8 +77,8 @@ These hold for every sound change, once it has been read, and every state of the
   program starts.
 - The choir refuses a change if, and only if, it would leave nothing of some word, and the refusal
   names such a word. A direction that's turned down earlier, as one that "could never alter a word",
-  wouldn't have altered any. Every other direction is taken.
-- When `Session.obey` refuses a line, for any reason, nothing has changed.
+  would have left each word as it was, or left nothing of it. Every other direction is taken.
+- When a line is refused, for any reason, nothing has changed.
 - The form in which a word is sung is its root after its section's changes, in the order of the score.
 
 The proofs begin once a line has been read, and stop before anything is printed. They take as given
@@ -91,7 +93,8 @@ don't say that the program never panics, or that it always finishes inventing a 
   fitting helpers, verses and sayings with the program. Nothing checks their English, or that of the
   stories in the complaints.
 - **Reading a line,** and working out whom it addresses. The tests read each printed direction with
-  a reader of their own (src/wording.tests). Other ways to word one are tried by examples.
+  a reader of their own (src/wording.tests). They also draw addresses, and try runs of up to three
+  sounds and classes. Other ways to word a line are tried by examples.
 - **The tables of classes and verbs,** sound by sound, against phonetic features
   (src/phonetics.tests). The model has its own list of important words.
 - That the best helper goes into a compound, that `undo` restores the very same words, that no word
