@@ -1,24 +1,10 @@
 # Notes
 
 ## Open questions about the spec
-- **Which words are "important"?** The spec doesn't say. The first 24 of the 52 are marked so. A
-  collision takes two of those, and any other pair of words may sound the same for good.
-- **What if a change would delete every sound of a word?** Sparing that word would break rule 1, and
-  coining a new one would break rule 3. So the whole direction is refused.
-- **Does the old song take up the new compounds?** Here it doesn't. It keeps its old words, and sings
-  them with every sound change of the singer's section, as real songs do.
 - **Does "labial and velar stops" mean two kinds of stop?** Here each item of a list stands alone, so
   it means every labial (m, f and w too) and the velar stops. The reply, "every labial and velar
   stop", doesn't show that. Sharing the noun would change what some saved scores mean.
-- **Is "a" before a sound the vowel or an article?** Here it's an article before a consonant, so
-  "before a t k" leaves the vowel out. Before a vowel it's the vowel, so "before a u" means "before a
-  or u". The reply shows which. The alternative is to refuse both, and ask for a comma.
 - **Should "at the start and at the end" mean either place?** Here both have to hold at once.
-- **Should `history go` also recount a word that has come to sound like "go"?** Here a meaning wins,
-  so that word has to be asked for by its own meaning. Likewise "of" is skipped if anything follows
-  it, so for a word that sounds so, write `altos: history of`.
-- **Should a score set its own seed?** Here it only names it in a comment, so a score that's played
-  without its `--seed` gives another language, with no warning.
 
 ## Rules that must always hold
 1. A sound change alters every matching word of the sections that I gave it to, at every place
@@ -28,9 +14,16 @@
    important word of their own section.
 4. After a direction, no section is left with two important words that sound the same.
 5. A section that I didn't direct speaks just as it did.
-6. No everyday word is ever worn away to nothing, and a direction that's refused changes nothing.
+6. No everyday word is ever worn away to nothing, and a line that's refused changes nothing.
+7. A printed direction, typed back in, changes exactly the sounds that the original did.
+8. A score, played alone into a fresh start with no options, gives every section the same words.
 
 ## Other rules that a user would notice
+- The first 24 of the 52 words are important. A collision takes two of those, and any other pair of
+  words may sound the same for good.
+- If a change would delete every sound of a word, the whole direction is refused.
+- The old song takes up no compounds. It keeps its old words, and sings them with every sound change
+  of the singer's section.
 - A direction takes 50 years for the whole choir, whoever it's given to, even if no word matches.
 - A direction that could never alter any word, such as "raise every stop", is refused as a mistake. So
   is "drop h at the start and at the end", which matches only a word that's nothing but h.
@@ -40,16 +33,23 @@
 - Singers prefer a helper that fits the meaning, then one that doesn't sound like the word itself,
   and then one that isn't a compound. If none fits, they take the shortest of those that are left.
 - A history leaves out the changes that didn't alter the word.
+- In `history go`, a meaning wins, so a word that has come to sound like "go" has to be asked for by
+  its own meaning. "of" is skipped if anything follows it, so for a word that sounds so, write
+  `altos: history of`.
 - Sections speak one dialect whenever all of their words sound the same, so they can merge again.
 - `dialects` calls it just an accent when two dialects share 85% of their words or more. From 60% they
   follow each other easily, from 30% they have to speak slowly, and below that they need an
   interpreter.
-- A direction that's addressed to a singer goes to that singer's whole section. `undo`, `score` and
-  `dialects` are always about the whole choir.
+- A direction that's addressed to a singer goes to that singer's whole section. `undo`, `score`,
+  `seed` and `dialects` are always about the whole choir.
+- `seed N` takes any number that `--seed` does, and replaces any earlier seed. Who is being led stays
+  as it was. It's refused while the score holds a direction, but a bad number is pointed out first.
 - "all the altos" means just the altos. Any other address that names both the whole choir and a part
   of it, such as "the bass choir" or "Mira and everyone", is refused.
 - In a list of sounds, "and", "or" and a comma all mean "any of these", apart from the "and" of
-  "between ... and ...". "a" is an article in "drop a h", so write "drop a, h" to drop both.
+  "between ... and ...".
+- "a" is an article before a consonant, so "before a t k" leaves the vowel out, and it takes "drop a,
+  h" to drop both. Before a vowel it's the vowel, so "before a u" means "before a or u".
 - "stressed", "unstressed", "initial" and "final" apply to the whole list that follows. Only vowels
   have stress, so "drop unstressed vowels and h" is refused, and takes two directions.
 - Only single sounds may be listed with nothing between them, as in "p t k". A class right beside a
