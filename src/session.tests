@@ -52,6 +52,29 @@ expect play(["drop vowels at the start and at the end"]).contains("could never a
 expect play(["dance\u{1b}"]) == "The choir doesn't know \"dance\u{fffd}\". Try \"help\".\n"
 expect play(["  # a comment"]) == ""
 
+test "\"labial and velar stops\" are all stops" {
+  line = "soften labial and velar stops"
+  expect not play([line]).contains("lifo > liho")
+  expect play([line]).starts_with("""
+    Year 50. You teach the whole choir to soften every labial stop and velar stop.
+    It alters 21 words:
+    """)
+  expect play([line, "history snake"]).ends_with("Today we say sulilifo, \"reed-snake\".\n")
+  expect play([line, "history fish"])
+    .contains("  year 50  lifo  soften every labial stop and velar stop\n")
+}
+
+test "\"voiced and voiceless stops\" are all stops" {
+  line = "drop voiced and voiceless stops at the end"
+  expect not play([line]).contains("mel > me")
+  expect play([line]).contains("It alters 5 words:")
+  expect play([line, "score"]) == """
+    # The score: 1 direction so far.
+    whole choir: drop every voiced stop and voiceless stop at the end  # year 50
+
+    """
+}
+
 test "a line can be addressed to some sections" {
   line = each("altos, basses: drop h", "tell the bass and Edda to drop h", "Orso, Noor, drop h")
   expect play([line]).starts_with("Year 50. You teach the altos and basses to drop every h.\n")
