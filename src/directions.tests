@@ -1,3 +1,4 @@
+import ./lists { letters_of, meant, spelled_out }
 import ./model
 import ./wording { meaning_of }
 
@@ -117,9 +118,71 @@ test "words side by side are a list of single sounds or one kind of sound, or el
   }
 }
 
+// The letters that each item of each of the change's lists stands for.
+fn letters_named(change: Change) -> List<List<Set<Text>>> {
+  [change.targets, change.left.patterns, change.right.patterns].map(patterns => {
+    patterns.map(pattern => {
+      Set.of(Sound.all.filter(sound => pattern.has(sound)).map(sound => "{sound.letter}"))
+    })
+  })
+}
+
+// Puts the list in a direction, where `frame` has a _, and checks what's heard and what's printed.
+fn expect_list_meant(frame: Str, items: [Text], joiner: Str) {
+  change = read(frame.replace("_", items.join(joiner)))
+  named = letters_named(change).first_where(list => list.size > 1) else panic("no list")
+  expect named == meant(items).map(item => Set.of(letters_of(item)))
+  expect_read_back(change)
+}
+
+const few_items: List<Text> = [
+  "k", "labial", "labials", "voiced", "high", "nasal", "stop voiced", "voiceless dental",
+  "voiced labials", "velar stops", "front vowel", "high rounded", "voiced velar nasal",
+]
+
+test "each item of a list means what the rule of shared nouns says" {
+  first = each(few_items)
+  for second in few_items {
+    for third in few_items { expect_list_meant("drop _", [first, second, third], ", ") }
+  }
+}
+
+test "just the describing words borrow, and just a word that fits" {
+  first = each(Class.all)
+  for noun in Class.all {
+    next = "{noun.name} {noun.name}"
+    for ending in ["", "s"] {
+      expect_list_meant("drop _", [first.name + ending, next], " and ")
+    }
+  }
+}
+
+test "a noun is shared in every list, whatever the joiners and articles" {
+  frame = each(
+    "turn final _ into h",
+    "drop h after _ or at the start",
+    "drop h before a _",
+    "drop h between _ and t",
+    "drop h between t and _",
+    "drop h between two _",
+  )
+  joiners: List<Text> = [" or ", ", ", " or every ", " or the "]
+  items: List<Text> = each(
+    ["labial", "dental", "velar stop"],
+    ["labial", "stop"],
+    ["voiced", "dentals", "velar stops"],
+    ["palatal", "high", "mid vowel"],
+  )
+  for joiner in joiners { expect_list_meant(frame, items, joiner) }
+
+  // Before a plural, "a" is no article.
+  if not items.any(item => item.ends_with("s")) { expect_list_meant(frame, items, ", or a ") }
+}
+
 fn expect_read_back(change: Change) {
   if model.names_real_sounds(change) {
-    expect read(describe(change)) == change
+    expect read(describe(change)) == spelled_out(change)
+    expect letters_named(read(describe(change))) == letters_named(change)
   } else {
     expect heard(describe(change)).starts_with("The choir has no such sound")
   }
@@ -130,16 +193,17 @@ test "a printed direction reads back as the same change" (change: Change) {
 }
 
 test "a printed direction says what the change does" (change: Change) {
-  expect meaning_of(describe(change)) == change
+  expect meaning_of(describe(change)) == spelled_out(change)
 }
 
-// The vowel a is the awkward one, since it's also an article.
+// The vowel a is awkward, since it's also an article. So is "high", which could borrow a noun.
 const few_lists: List<List<Pattern>> = [
   [:sound(:a)],
   [:sound(:a), :sound(:k)],
   [:classes([:vowel])],
   [:classes([:voiceless, :stop]), :sound(:a)],
   [:classes([:high, :vowel]), :sound(:a)],
+  [:classes([:high]), :classes([:front, :vowel])],
 ]
 
 fn few_sides() -> List<Side> {
@@ -156,7 +220,7 @@ test "every shape of direction is printed as it's meant, and read as it's printe
     for left in few_sides() {
       for right in few_sides() {
         change = Change { action, targets, stress, left, right }
-        expect meaning_of(describe(change)) == change
+        expect meaning_of(describe(change)) == spelled_out(change)
         expect_read_back(change)
       }
     }

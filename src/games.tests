@@ -2,6 +2,7 @@
 import ./choir { Direction, Section }
 import ./directions { describe }
 import ./helpers { Move, Seats, sections_of }
+import ./lists { spelled_out }
 import ./model
 import ./phonetics
 import ./prose { joined, listed, squeezed }
@@ -87,7 +88,7 @@ fn addressed(sections: [Section], manner: Manner) -> Text {
 // Checks that the text is `start`, then wording that means the direction's change, and then `end`.
 fn expect_worded(text: Str, start: Str, given: Direction, end: Str) {
   expect text.starts_with(start) and text.ends_with(end)
-  expect meaning_of(text.trim_prefix(start).trim_suffix(end)) == given.change
+  expect meaning_of(text.trim_prefix(start).trim_suffix(end)) == spelled_out(given.change)
 }
 
 fn Game.lead(edit self, sections: [Section], manner: Manner) {
