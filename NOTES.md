@@ -1,9 +1,9 @@
 # Notes
 
 ## Open questions about the spec
-- **Does "labial and velar stops" mean two kinds of stop?** Here each item of a list stands alone, so
-  it means every labial (m, f and w too) and the velar stops. The reply, "every labial and velar
-  stop", doesn't show that. Sharing the noun would change what some saved scores mean.
+- **Should "between labial and velar stops" share its noun?** Here it doesn't, since the two sides are
+  two lists. It means after any labial and before a velar stop, and the reply is "between a labial
+  and a velar stop".
 - **Should "at the start and at the end" mean either place?** Here both have to hold at once.
 
 ## Rules that must always hold

@@ -38,9 +38,25 @@ A direction is a verb, the sounds to change, and where. Names before it address 
 - `sounds` lists the verbs and the classes of sounds, and how to type letters such as š and ŋ.
 - A change happens at every matching place at once, judged by the word as it was before.
 - A word's first vowel is stressed, and the others are unstressed. That goes for compounds too.
-- Each item of a list stands alone. Write "labial stops and velar stops", since "labial and velar
-  stops" takes in every labial. Name a sound without its class: "drop h", not "drop the consonant h".
+- Name a sound without its class: "drop h", not "drop the consonant h".
 - All the conditions that you name have to hold. Each reply says how the direction was understood.
+
+### Sharing a noun
+"labial and velar stops" are two kinds of stop. The describing words are high, mid, low, front, back,
+rounded, labial, dental, palatal, velar, voiced and voiceless. In any list, an item that ends in one
+of them, in the singular, borrows the last word of the next item, if that item has two or more words
+and some sound fits the result. It never borrows a word that it has. Articles, such as "a" and
+"every", don't count. This works from the right, so "labial, dental or velar stop" is three kinds of
+stop. "a palatal or a front vowel" borrows nothing, since no vowel is palatal.
+
+- Only that one word is shared, and only leftward. Both "labial and velar voiced stops" and "voiced
+  labial and velar stops" take in one voiceless stop, so write "voiced" in each item. The two sides
+  of "between ... and ..." are two lists, and share nothing.
+- For every labial (m, f and w too) and the velar stops, write "labials and velar stops" or "labial
+  consonants and velar stops". An old score that says "every labial and velar stop" is now read as
+  two kinds of stop, so reword it that way to get its old words.
+- Replies, histories and scores spell each item out, as in "every labial stop and velar stop" or
+  "every labial consonant and velar stop".
 
 ## Requests
 | Type | To |

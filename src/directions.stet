@@ -1,6 +1,6 @@
 // Sound changes in English, such as "raise every vowel before a nasal": reading them, and writing
 // them so that they can be read again.
-import ./changes { Action, Change, Pattern, Side, Stress, Verb }
+import ./changes { Action, Change, Classes, Pattern, Side, Stress, Verb }
 import ./phrases { Phrase, Unclear }
 import ./sounds { Class, Sound }
 
@@ -115,28 +115,58 @@ fn read_edge(edit phrase: Phrase) -> Text {
   if is_start { "start" } else { "end" }
 }
 
+// An item of a list, as it was typed.
+type Item { pattern: Pattern, is_plural: Bool = false }
+
 // Reads a list such as "p t k", "p, t or k" or "a nasal or a voiced stop". Only single sounds may
 // follow each other with no joiner, since "the vowel e" isn't a list of two.
 fn read_patterns(edit phrase: Phrase, joiners: [Str]) -> List<Pattern> {
   claim if succeeds { result.size > 0 }
 
-  var patterns: List<Pattern> = [read_pattern(edit phrase)]
+  var items: List<Item> = [read_item(edit phrase)]
   loop {
     var gap: Size = 0
     while joiners.has(phrase.peek(gap)) { gap += 1 }
-    if not starts_pattern(phrase.peek(gap)) { return patterns }
+    if not starts_pattern(phrase.peek(gap)) { return share_nouns(items) }
     for _ in 0..gap { phrase.advance() }
     seam = "{phrase.previous()} {phrase.peek()}"
-    next = read_pattern(edit phrase)
-    if gap == 0 and (next is :classes(_) or patterns.last() is some(:classes(_))) {
+    next = read_item(edit phrase)
+    if gap == 0 and (next.pattern is :classes(_) or items.last()?.pattern is some(:classes(_))) {
       fail Unclear {
         message: "Is \"{seam}\" one thing or two? Name a sound without its class, or put a comma "
           + "between them.",
       }
     }
 
-    patterns.push(next)
+    items.push(next)
   }
+}
+
+// Works from the right, so that "stop" reaches both the others in "labial, dental or velar stop".
+fn share_nouns(items: [Item]) -> List<Pattern> {
+  claim result.size == items.size
+
+  var patterns = items.map(item => item.pattern)
+  for at in reverse 1..patterns.size {
+    :classes(own) = items[at - 1].pattern else continue
+    if not items[at - 1].is_plural and borrowed(own, patterns[at]) is some(class) {
+      patterns[at - 1] = :classes(own + [class])
+    }
+  }
+
+  patterns
+}
+
+// The word that an item in the singular borrows from the next, if it borrows one.
+fn borrowed(own: Classes, next: Pattern) -> Class? {
+  :classes([_, .., last]) = next else return none
+  borrows =
+    own[own.size - 1].is_describing() and not own.has(last) and some_sound_fits(own + [last])
+  if borrows { last } else { none }
+}
+
+fn some_sound_fits(classes: [Class]) -> Bool {
+  Sound.all.any(sound => classes.all(class => class.has(sound)))
 }
 
 const articles: List<Text> = ["an", "every", "each", "any", "all", "the"]
@@ -164,34 +194,36 @@ fn class_named(word: Str) -> Class? {
   Class.from_name(word) else Class.from_name(word.trim_suffix("s"))
 }
 
-fn read_pattern(edit phrase: Phrase) -> Pattern {
+fn read_item(edit phrase: Phrase) -> Item {
   skip_article(edit phrase)
   if Sound.named(phrase.peek()) is some(sound) {
     phrase.advance()
-    return :sound(sound)
+    return Item { pattern: :sound(sound) }
   }
 
-  var classes = List<Class>()
-  while class_named(phrase.peek()) is some(class) {
+  // Nothing follows a plural, as in "voiced stops".
+  var classes = List<Class>(), is_plural = false
+  while not is_plural and class_named(phrase.peek()) is some(class) {
     classes.push(class)
+    is_plural = phrase.peek() != class.name
     phrase.advance()
-    if phrase.previous() != class.name { break }  // Nothing follows a plural, as in "voiced stops".
   }
 
   if classes.is_empty() {
     fail phrase.expected("a sound or a class (\"sounds\" lists them)")
   }
 
-  if not Sound.all.any(sound => classes.all(class => class.has(sound))) {
+  if not some_sound_fits(classes) {
     fail Unclear { message: "The choir has no such sound as a {class_names(classes)}." }
   }
 
-  :classes(classes)
+  Item { pattern: :classes(classes), is_plural }
 }
 
 pub fn describe(change: Change) -> Text {
   stress: Text = if change.stress is some(kind) { "{kind.name} " } else { "" }
-  targets = "every {stress}{change.targets.map(pattern => noun(pattern)).join(" and ")}"
+  nouns = kept_apart(change.targets).map(pattern => noun(pattern))
+  targets = "every {stress}{nouns.join(" and ")}"
   command = match change.action {
     :shift(verb) => "{verb.name} {targets}"
     :turn_into(sound) => "turn {targets} into {sound.letter}"
@@ -220,9 +252,23 @@ fn describe_side(side: Side, preposition: Str, edge: Str) -> Text {
 }
 
 fn alternatives(side: Side) -> Text {
-  side.patterns
+  kept_apart(side.patterns)
     .map(pattern => if pattern is :classes(_) { "a {noun(pattern)}" } else { noun(pattern) })
     .join(" or ")
+}
+
+// Puts "vowel" or "consonant" after each item that would otherwise be read back as borrowing.
+fn kept_apart(list: [Pattern]) -> List<Pattern> {
+  var patterns = copy list
+  for at in reverse 1..patterns.size {
+    :classes(own) = list[at - 1] else continue
+    if borrowed(own, patterns[at]) is not none {
+      kind: Class = if has_vowel(list[at - 1]) { :vowel } else { :consonant }
+      patterns[at - 1] = :classes(own + [kind])
+    }
+  }
+
+  patterns
 }
 
 fn noun(pattern: Pattern) -> Text {

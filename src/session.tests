@@ -75,6 +75,34 @@ test "\"voiced and voiceless stops\" are all stops" {
     """
 }
 
+test "a shared noun is spelled out, and an item that stands alone is kept apart" {
+  (typed, printed) = each(
+    (
+      "raise vowels before a labial, dental or velar stop",
+      "raise every vowel before a labial stop or a dental stop or a velar stop",
+    ),
+    (
+      "turn k into ch before a palatal or a front vowel",
+      "turn every k into č before a palatal or a front vowel",
+    ),
+    ("voice labials and velar stops", "voice every labial consonant and velar stop"),
+    (
+      "voice labials, dentals and velar stops",
+      "voice every labial consonant and dental consonant and velar stop",
+    ),
+    ("lower highs and front vowels", "lower every high vowel and front vowel"),
+    ("drop voiced labial and voiceless labials", "drop every voiced labial and voiceless labial"),
+    ("drop labial and velar voiced stops", "drop every labial stop and velar voiced stop"),
+    ("drop a between labial and velar stops", "drop every a between a labial and a velar stop"),
+  )
+  expect play([typed]).starts_with("Year 50. You teach the whole choir to {printed}.\n")
+  expect play([typed, "score"]).contains("whole choir: {printed}  # year 50\n")
+  expect play([printed]) == play([typed])
+}
+
+expect play(["voice labials and velar stops", "history snake"])
+  .contains("  year 50  livo  voice every labial consonant and velar stop\n")
+
 test "a line can be addressed to some sections" {
   line = each("altos, basses: drop h", "tell the bass and Edda to drop h", "Orso, Noor, drop h")
   expect play([line]).starts_with("Year 50. You teach the altos and basses to drop every h.\n")

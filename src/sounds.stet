@@ -70,6 +70,13 @@ pub table Class | letters: Str {
 
 pub fn Class.has(self, sound: Sound) -> Bool { @letters.contains(sound.letter) }
 
+// Says whether the name is an adjective, as "velar" is in "velar stop".
+pub table Class.is_describing(self) -> Bool {
+  :high or :mid or :low or :front or :back or :rounded                                    => true
+  :labial or :dental or :palatal or :velar or :voiced or :voiceless                       => true
+  :vowel or :consonant or :stop or :fricative or :sibilant or :nasal or :liquid or :glide => false
+}
+
 // How a word is pronounced.
 pub type Form = List<Sound>
 
