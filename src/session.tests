@@ -47,10 +47,24 @@ expect play(["drop vowels and nasals"])
 
 expect play(["raise every stop"]).contains("could never alter a word")
 expect play(["drop unstressed initial vowels"]).contains("could never alter a word")
+expect play(["drop unstressed initial vowels at the end"]).contains("could never alter a word")
 expect play(["raise stressed vowels after a vowel"]).contains("could never alter a word")
-expect play(["drop vowels at the start and at the end"]).contains("could never alter a word")
 expect play(["dance\u{1b}"]) == "The choir doesn't know \"dance\u{fffd}\". Try \"help\".\n"
 expect play(["  # a comment"]) == ""
+
+test "a direction that could match only a word of one sound is refused" {
+  line = each(
+    "devoice stops at the start and at the end",
+    "drop h at the end and at the start",
+    "drop vowels at the start and at the end",
+    "raise initial vowels at the end",
+    "raise initial final stops",
+    "turn stressed e into i after a vowel or at the start, at the end",
+  )
+  expect play([line])
+    == "That would match only a word of one sound. For either end, give two directions.\n"
+  expect play([line, "score"]) == "# The score: 0 directions so far.\n"
+}
 
 test "\"labial and velar stops\" are all stops" {
   line = "soften labial and velar stops"
