@@ -137,16 +137,12 @@ fn Change.has_a_place(self) -> Bool {
     or (can_be_first and (can_precede or (can_be_last and @action != :drop)))
 }
 
-// A direction that's refused as a mistake wouldn't have altered any word, unless by dropping its
-// only sound, which is refused anyway.
+// A direction that's refused as idle would have left every word as it was.
 pub proof fn idle_change_alters_nothing(change: Change, form: Form) {
   require not change.can_alter()
   claim after_change(change, form) == form
-    or (form.size == 1 and after_change(change, form).size == 0)
 
-  if form.size != 1 {
-    prove every count in 0..=form.size { changed_prefix(change, form, count) == form[..count] }
-  }
+  prove every count in 0..=form.size { changed_prefix(change, form, count) == form[..count] }
 }
 
 // What a change means, for the claims. It's kept apart from the code above on purpose.

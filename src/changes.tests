@@ -52,8 +52,7 @@ test "a verb changes each sound's features as its name says" {
 }
 
 test "a change that's said to be idle alters no word" (change: Change, form: Form) {
-  is_silenced = form.size == 1 and change.apply(form).is_empty()
-  if not change.can_alter() and not is_silenced { expect change.apply(form) == form }
+  if not change.can_alter() { expect change.apply(form) == form }
 }
 
 test "a change is said to be idle whenever no word could be altered" (change: Change) {

@@ -1,4 +1,5 @@
 // Plays whole games through `Session.reply`, and compares what's printed with a plain model.
+import ./changes { Action, Change, Pattern, Side, Stress }
 import ./choir { Direction, Section }
 import ./directions { describe }
 import ./helpers { Move, Seats, sections_of }
@@ -8,6 +9,7 @@ import ./phonetics
 import ./prose { joined, listed, squeezed }
 import ./reports { expect_news }
 import ./session { Session }
+import ./sounds { Sound }
 import ./speech { Entry, Speech, followed, forms, founded }
 import ./wording { meaning_of }
 
@@ -112,6 +114,11 @@ fn Game.direct(edit self, line: Str, given: Direction) {
   reply = @ask(line)
   if not model.names_real_sounds(given.change) {
     expect reply.starts_with("The choir has no such sound")
+    return
+  }
+
+  if model.matches_only_one_sound(given.change) {
+    expect reply.starts_with("That would match only a word of one sound.")
     return
   }
 
@@ -251,6 +258,22 @@ test "a direction reaches any choice of sections, however they're called" {
   )
   var game = played(none, [turn])
   game.expect_words()
+}
+
+test "whatever its verb, a direction is refused just when its place is too narrow" {
+  action = each(Action.drop, :turn_into(:o), :shift(:raise), :shift(:devoice))
+  stress: Stress? = each(none, :stressed, :unstressed)
+  neighbors: List<List<Pattern>> = [[], [:sound(:a)], [:sound(:t)]]
+  sides = neighbors.flat_map(patterns => [false, true].map(or_edge => Side { patterns, or_edge }))
+  targets: List<Pattern> = [:sound(each(Sound.e, :g))]
+  var game = Game()
+  for left in sides {
+    for right in sides {
+      change = Change { action, targets, stress, left, right }
+      game.direct(describe(change), Direction { sections: Section.all, change })
+      game.undo()
+    }
+  }
 }
 
 // Here many words collide at once, and the helpers that fit run out.

@@ -44,9 +44,8 @@ pub fn changed(change: Change, word: Str) -> Text {
   output
 }
 
-// Tries each letter in short words, with each kind of neighbor that the change could ask for.
-// Dropping a word's only sound doesn't count, since the choir always refuses that.
-pub fn could_alter(change: Change) -> Bool {
+// Short words that have each target, with each kind of neighbor that the change could ask for.
+fn trial_words(change: Change) -> List<Text> {
   var starts: List<Text> = [""], ends: List<Text> = [""]
   letters = phonetics.typed.keys()
   for class in ["vowel", "consonant"] {
@@ -60,12 +59,21 @@ pub fn could_alter(change: Change) -> Bool {
     }
   }
 
-  letters.filter(letter => fits(change.targets, letter)).any(letter => {
-    starts.any(start => ends.any(end => {
-      word = start + letter + end
-      changed(change, word) != word and (word != letter or changed(change, word) != "")
-    }))
+  letters.filter(letter => fits(change.targets, letter)).flat_map(letter => {
+    starts.flat_map(start => ends.map(end => start + letter + end))
   })
+}
+
+pub fn could_alter(change: Change) -> Bool {
+  trial_words(change).any(word => changed(change, word) != word)
+}
+
+// Any match shows once the sound is dropped, whatever the change's own verb would make of it.
+pub fn matches_only_one_sound(change: Change) -> Bool {
+  probe = Change { ..change, action: :drop }
+  words = trial_words(change)
+  words.any(word => word.char_count() == 1 and changed(probe, word) != word)
+    and words.all(word => word.char_count() == 1 or changed(probe, word) == word)
 }
 
 // False if the change names a kind of sound that the choir doesn't have, such as a voiceless vowel.
