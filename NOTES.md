@@ -4,7 +4,6 @@
 - **Should "between labial and velar stops" share its noun?** Here it doesn't, since the two sides are
   two lists. It means after any labial and before a velar stop, and the reply is "between a labial
   and a velar stop".
-- **Should "at the start and at the end" mean either place?** Here both have to hold at once.
 
 ## Rules that must always hold
 1. A sound change alters every matching word of the sections that I gave it to, at every place
@@ -25,8 +24,10 @@
 - The old song takes up no compounds. It keeps its old words, and sings them with every sound change
   of the singer's section.
 - A direction takes 50 years for the whole choir, whoever it's given to, even if no word matches.
-- A direction that could never alter any word, such as "raise every stop", is refused as a mistake. So
-  is "drop h at the start and at the end", which matches only a word that's nothing but h.
+- A direction that could never alter any word, such as "raise every stop", is refused as a mistake.
+- A direction that could match only a word of one sound is refused for that, even if its verb is idle
+  too or the choir has such a word. Stress counts, as in "raise stressed e after a vowel or at the
+  start, at the end". One that could match no word at all is refused as idle.
 - Collisions are judged after every word has changed. The word that's listed first keeps its form.
 - A compound puts another word's present form in front, and never sounds like a word in use. Words
   are repaired in the order of the list, so one that lends its form may get a compound just after.

@@ -40,6 +40,8 @@ A direction is a verb, the sounds to change, and where. Names before it address 
 - A word's first vowel is stressed, and the others are unstressed. That goes for compounds too.
 - Name a sound without its class: "drop h", not "drop the consonant h".
 - All the conditions that you name have to hold. Each reply says how the direction was understood.
+- A direction that could match only a word of one sound, as "at the start and at the end" would, is
+  refused, even in an old score. For either end, give two directions.
 
 ### Sharing a noun
 "labial and velar stops" are two kinds of stop. The describing words are high, mid, low, front, back,
@@ -93,7 +95,9 @@ These hold for every sound change, once it has been read, and every state of the
   program starts.
 - The choir refuses a change if, and only if, it would leave nothing of some word, and the refusal
   names such a word. A direction that's turned down earlier, as one that "could never alter a word",
-  would have left each word as it was, or left nothing of it. Every other direction is taken.
+  would have left every word as it was. One that's turned down as matching "only a word of one
+  sound" matches no longer word, and any other that matches a word of one sound matches a longer one
+  too. Every other direction is taken.
 - When a line is refused, for any reason, nothing has changed.
 - The form in which a word is sung is its root after its section's changes, in the order of the score.
 

@@ -114,28 +114,37 @@ pub fn Change.apply(self, form: [Sound]) -> Form {
 
 // Says whether the change could alter any word at all, which "raise every stop" couldn't.
 pub fn Change.can_alter(self) -> Bool {
-  @has_a_place() and Sound.all.any(sound => {
-    @targets.any(pattern => pattern.has(sound))
-      and (@stress is none or Class.vowel.has(sound))
-      and @action.outcome(sound) != sound
-  })
+  (@can_be_first() or @can_follow())
+    and (@can_be_last() or @can_precede())
+    and Sound.all.any(sound => @can_reach(sound) and @action.outcome(sound) != sound)
 }
 
-// Says whether any word could meet the conditions on both sides. The stressed vowel is the first,
-// so it never follows a vowel, and an unstressed one never begins a word. A sound can't be
-// dropped unless it has a neighbor, since the choir never gives up a whole word.
-fn Change.has_a_place(self) -> Bool {
-  can_be_first = @left.allows(none) and @stress != :unstressed
-  can_follow = Sound.all.any(sound => {
+// Says whether it could match a word of one sound and no longer word, whatever its action.
+pub fn Change.matches_only_one_sound(self) -> Bool {
+  @can_be_first()
+    and not @can_follow()
+    and @can_be_last()
+    and not @can_precede()
+    and Sound.all.any(sound => @can_reach(sound))
+}
+
+fn Change.can_reach(self, sound: Sound) -> Bool {
+  @targets.any(pattern => pattern.has(sound)) and (@stress is none or Class.vowel.has(sound))
+}
+
+// Where in a word a target could stand. The stressed vowel is the first, so it never follows a
+// vowel, and an unstressed one never begins a word.
+fn Change.can_be_first(self) -> Bool { @left.allows(none) and @stress != :unstressed }
+
+fn Change.can_follow(self) -> Bool {
+  Sound.all.any(sound => {
     @left.allows(sound) and not (@stress == :stressed and Class.vowel.has(sound))
   })
-
-  can_be_last = @right.allows(none)
-  can_precede = Sound.all.any(sound => @right.allows(sound))
-
-  (can_follow and (can_be_last or can_precede))
-    or (can_be_first and (can_precede or (can_be_last and @action != :drop)))
 }
+
+fn Change.can_be_last(self) -> Bool { @right.allows(none) }
+
+fn Change.can_precede(self) -> Bool { Sound.all.any(sound => @right.allows(sound)) }
 
 // A direction that's refused as idle would have left every word as it was.
 pub proof fn idle_change_alters_nothing(change: Change, form: Form) {
@@ -143,6 +152,45 @@ pub proof fn idle_change_alters_nothing(change: Change, form: Form) {
   claim after_change(change, form) == form
 
   prove every count in 0..=form.size { changed_prefix(change, form, count) == form[..count] }
+}
+
+// A direction that's refused for matching only a word of one sound matches no longer word.
+pub proof fn narrow_change_misses_longer_words(change: Change, form: Form, at: Int) {
+  require change.matches_only_one_sound() and form.size > 1
+  claim not is_match(change, form, at)
+
+  if 0 < at < form.size {
+    prove not change.can_follow() and not is_match(change, form, at) by {
+      side_allows(change.left, form, at - 1)
+    }
+  }
+
+  if at == 0 { side_allows(change.right, form, 1) }
+}
+
+// Any other direction that matches a word of one sound also matches some word of two.
+pub proof fn other_change_matches_longer_words(change: Change, only: Sound) {
+  require not change.matches_only_one_sound() and is_match(change, [only], 0)
+  claim any other: Sound {
+    is_match(change, [other, only], 1) or is_match(change, [only, other], 0)
+  }
+
+  prove change.can_reach(only)
+  prove change.can_follow() or change.can_precede()
+  prove every other: Sound {
+    if change.left.allows(other) and not (change.stress == :stressed and Class.vowel.has(other)) {
+      is_match(change, [other, only], 1)
+    }
+  }
+
+  prove every other: Sound {
+    if change.right.allows(other) { is_match(change, [only, other], 0) }
+  }
+}
+
+proof fn side_allows(side: Side, form: Form, at: Int) {
+  require 0 <= at < form.size
+  claim fits_side(side, form, at) == side.allows(form[at])
 }
 
 // What a change means, for the claims. It's kept apart from the code above on purpose.

@@ -59,6 +59,10 @@ test "a change is said to be idle whenever no word could be altered" (change: Ch
   expect change.can_alter() == model.could_alter(change)
 }
 
+test "a change is said to match only a word of one sound just when it does" (change: Change) {
+  expect change.matches_only_one_sound() == model.matches_only_one_sound(change)
+}
+
 test "stress and the edges of the word rule out some places" {
   stress: Stress? = each(none, :stressed, :unstressed)
   patterns: List<Pattern> = each([], [:sound(:a)], [:sound(:t)], [:sound(:a), :sound(:t)])

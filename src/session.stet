@@ -111,12 +111,20 @@ fn read_last_names(edit phrase: Phrase, otherwise: Audience) -> Audience {
 }
 
 fn conduct(edit choir: Choir, sections: [Section], change: Change) -> Text {
-  // A direction is taken unless it's idle or would silence a word, and it's taken as it was given.
+  // A direction is taken unless it's too narrow, is idle or would silence a word, and it's taken as
+  // it was given.
   claim succeeds
-    == (change.can_alter()
+    == (not change.matches_only_one_sound()
+      and change.can_alter()
       and every section in sections { survives((old choir).dialect(section), change) })
   claim if succeeds {
     choir.score.last() is some(given) and given.sections == sections and given.change == change
+  }
+
+  if change.matches_only_one_sound() {
+    fail Unclear {
+      message: "That would match only a word of one sound. For either end, give two directions.",
+    }
   }
 
   if not change.can_alter() {
