@@ -71,6 +71,7 @@ stop. "a palatal or a front vowel" borrows nothing, since no vowel is palatal.
 | `lead altos`, `lead all` | choose who hears the lines that follow |
 | `undo` | take back the last direction |
 | `score` | list your directions so far |
+| `seed 7` | give the whole choir the founding vocabulary of `--seed 7`, while the score has no direction |
 | `help`, `quit` | |
 
 The program saves nothing. To keep a language, copy what `score` prints into a file such as

@@ -14,7 +14,7 @@ import ./speech { Entry, Speech, followed, forms, founded }
 import ./wording { meaning_of }
 
 // Something that the conductor does before a move.
-pub type Aside = lead(Seats) | undo
+pub type Aside = lead(Seats) | undo | seed(Int)
 
 // How the sections are called.
 pub type Manner = by_section | by_singer | in_a_sentence | all_of_each
@@ -57,6 +57,7 @@ pub fn played(seed: Int?, turns: Turns) -> Game {
     match turn.aside {
       some(:lead(seats)) => game.lead(sections_of(seats), turn.manner)
       some(:undo) => game.undo()
+      some(:seed(number)) => game.reseed(number)
       none => {}
     }
 
@@ -108,6 +109,17 @@ fn Game.undo(edit self) {
   _ = @eras.pop()
   start = "It's the year {@year()} again. You never taught the {listed(undone.sections)} to "
   expect_worded(reply, start, undone, ".\n")
+}
+
+fn Game.reseed(edit self, seed: Int) {
+  reply = @ask("seed {seed}")
+  if not @score.is_empty() {
+    expect reply == "It's too late for another seed. Undo every direction first.\n"
+    return
+  }
+
+  expect reply == "The founders now speak the vocabulary of seed {seed}.\n"
+  @eras = Game(seed).eras
 }
 
 fn Game.direct(edit self, line: Str, given: Direction) {

@@ -42,6 +42,7 @@ pub fn manual() -> Text {
       lead altos    lead only some sections from now on, until "lead all"
       undo          take back the last direction
       score         list your directions, to keep and play again
+      seed 7        invent another founding vocabulary, before any direction
       sounds        list the sounds, their classes and what each verb does
       quit
     To address one line, begin it with names: "altos, tenors: drop h", "Mira, sing".

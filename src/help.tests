@@ -3,6 +3,8 @@ import ./phonetics
 
 test "the manual names every verb" { expect manual().contains(each(Verb.all).name) }
 
+expect manual().contains("  seed 7 ")
+
 test "each of the manual's directions can be read" {
   for line in manual().lines()[1..4] {
     for example in line.split_text("  ") {

@@ -30,6 +30,15 @@ test "an unknown option is refused" with scenarios {
   with_tool(() => { expect run_command("--loud").exit_code == 2 })
 }
 
+test "the request takes each number that the option does, and gives the same words" with scenarios {
+  number = each("0", "-5", "+5", "007", "9223372036854775807", "-9223372036854775808")
+  with_tool(() => {
+    listed = run_command("--seed {number}", input: "words\n").stdout.trim_prefix(help.greeting)
+    expect listed.contains("sun*")
+    expect run_command("", input: "seed {number}\nwords\n").stdout.ends_with(listed)
+  })
+}
+
 test "a seed gives other words, and the score names it" with scenarios {
   with_tool(() => {
     printed = run_command("--seed 7", input: "words\nscore\n").stdout

@@ -52,7 +52,12 @@ fn Session.obey(edit self, edit phrase: Phrase) -> Text {
   claim if fails { identical(self, old self) }
 
   // Nobody's speech changes unless a direction is given or taken back, and that's one at a time.
-  claim @choir == old @choir or (@choir.score.size - (old @choir).score.size).abs() == 1
+  // The exception is a seed, which starts the choir afresh, and only while the score is empty.
+  claim (@seed == old @seed
+      and (@choir == old @choir or (@choir.score.size - (old @choir).score.size).abs() == 1))
+    or ((old @choir).score.is_empty()
+      and @seed is some(number)
+      and @choir == Choir(invent_roots(number)))
 
   _ = phrase.accept(["ask", "tell"])
   audience = read_audience(edit phrase) else Audience { sections: @led }
@@ -86,6 +91,13 @@ fn Session.obey(edit self, edit phrase: Phrase) -> Text {
     }
     "dialects" => survey.report(@choir)
     "score" => recitals.score(@choir, @seed)
+    "seed" => {
+      number = phrase.peek().to_int() else fail phrase.expected("a whole number")
+      phrase.advance()
+      phrase.finish()
+      @reseed(number)
+      "The founders now speak the vocabulary of seed {number}.\n"
+    }
     "undo" => {
       phrase.finish()
       undone = @choir.undo() else fail Unclear { message: "There's no direction to take back." }
@@ -101,6 +113,21 @@ fn Session.obey(edit self, edit phrase: Phrase) -> Text {
     }
     else => fail Unclear { message: "The choir doesn't know \"{command}\". Try \"help\"." }
   }
+}
+
+// The score's directions were given to the old words, so a seed has to come before them all.
+fn Session.reseed(edit self, seed: Int) {
+  claim succeeds == (old @choir).score.is_empty()
+  claim if succeeds {
+    @seed == seed and @choir == Choir(invent_roots(seed)) and @led == old @led
+  }
+
+  if not @choir.score.is_empty() {
+    fail Unclear { message: "It's too late for another seed. Undo every direction first." }
+  }
+
+  @seed = seed
+  @choir = Choir(invent_roots(seed))
 }
 
 // A request may also name its audience at the end, as in "words altos".

@@ -272,6 +272,40 @@ expect play(["drop z", "altos: drop h", "undo"])
 
 expect play(["undo"]) == "There's no direction to take back.\n"
 
+test "a seed gives the whole choir the words that the option does" (earlier: Int?, seed: Int) {
+  var session = Session(earlier)
+  expect session.reply("altos: seed {seed}")
+    == "The founders now speak the vocabulary of seed {seed}.\n"
+  expect session.choir == Session(seed).choir
+}
+
+test "a seed replaces an earlier one once every direction is undone, and keeps who is led" {
+  var session = Session(7)
+  for line in ["lead basses", "drop h", "undo", "seed 3"] { _ = session.reply(line) }
+  expect session.reply("history sun") == """
+    Orso recounts it for the basses:
+      year 0  gegux  the founders' word for "sun"
+      Today we say gegux, "sun".
+
+    """
+}
+
+test "a seed is refused after a direction, even one that altered no word" {
+  var session = Session()
+  _ = session.reply(each("altos: drop h", "drop z"))
+  before = copy session
+  expect session.reply("seed 3") == "It's too late for another seed. Undo every direction first.\n"
+  expect session == before
+}
+
+test "a missing or bad seed is refused" {
+  expect play(["seed"]) == "Expected a whole number, but the line ended.\n"
+  expect play(["seed 7 8"]) == "Expected the end of the line, but found \"8\".\n"
+  bad = each("x", "1e3", "9223372036854775808")
+  expect play(["seed {bad}"]) == "Expected a whole number, but found \"{bad}\".\n"
+  expect play(["drop h", "seed {bad}"]) == play(["seed {bad}"])
+}
+
 test "the printed score leads a new choir to the same speech" (seed: Int?, moves: Moves) {
   var first = Session(seed), second = Session(seed)
   for move in moves { _ = first.reply(move.line()) }
@@ -283,7 +317,7 @@ const jumble: List<Text> = [
   "raise", "drop", "turn", "into", "a", "n", "every", "vowel", "voiceless", "stops", "final",
   "unstressed", "before", "after", "between", "and", "or", ",", "at", "end", "of", "altos", "mira",
   "all", "lead", "history", "moon", "sing", "talk", "words", "undo", "dialects", "help", "ask",
-  "to",
+  "to", "seed", "7", "labial",
 ]
 
 test "any jumble of known words gets whole lines in reply" (lines: List<List<u8>>) {
