@@ -70,12 +70,13 @@ stop. "a palatal or a front vowel" borrows nothing, since no vowel is palatal.
 | `dialects` | compare the sections, and find their false friends |
 | `lead altos`, `lead all` | choose who hears the lines that follow |
 | `undo` | take back the last direction |
-| `score` | list your directions so far |
+| `score` | list your seed, if any, and your directions so far |
 | `seed 7` | give the whole choir the founding vocabulary of `--seed 7`, while the score has no direction |
 | `help`, `quit` | |
 
 The program saves nothing. To keep a language, copy what `score` prints into a file such as
-score.txt, and carry on later with `cat score.txt - | tmp/main`, and the same seed if you had one.
+score.txt, and carry on later with `cat score.txt - | tmp/main`. A score sets its own seed, if you had
+one. If an old score has the comment `# Play it again with --seed 7.`, put `seed 7` in its place.
 
 ## What's proved
 These hold for every sound change, once it has been read, and every state of the choir:

@@ -25,6 +25,7 @@ pub type Turns = List<Turn> where it.size <= 10
 // `eras` has each section's speech in the year 0, and after each direction of the score.
 pub type Game {
   session: Session,
+  seed: Int?,
   led: List<Section> = Section.all,
   pub readonly score: List<Direction> = [],
   eras: List<List<Speech>>,
@@ -34,7 +35,7 @@ pub fn Game.new(seed: Int? = none) -> Game {
   var session = Session(seed)
   cells = session.reply("words").lines()[1..].join(" ").words().map(cell => "{cell}")
   founders = founded(cells.chunks(2).map(pair => pair[1]))
-  Game { session, eras: [List.filled(4, founders)] }
+  Game { session, seed, eras: [List.filled(4, founders)] }
 }
 
 pub fn Game.ask(edit self, line: Str) -> Text { @session.reply(line) }
@@ -119,6 +120,7 @@ fn Game.reseed(edit self, seed: Int) {
   }
 
   expect reply == "The founders now speak the vocabulary of seed {seed}.\n"
+  @seed = seed
   @eras = Game(seed).eras
 }
 
@@ -210,11 +212,18 @@ fn Game.expect_histories(edit self, section: Section) {
 }
 
 fn Game.expect_score(edit self) {
-  lines = @ask("score").lines().filter(line => not line.starts_with("#")).map(line => "{line}")
+  printed = @ask("score")
+  var lines = printed.lines()[1..].map(line => "{line}")
+  if @seed is some(number) { expect lines.remove(0) == "seed {number}" }
   expect lines.size == @score.size
   for at, given in @score {
     expect_worded(lines[at], "{listed(given.sections)}: ", given, "  # year {50 * (at + 1)}")
   }
+
+  // Played into a fresh start with no seed, it gives every section the same words.
+  var fresh = Session()
+  for line in printed.lines() { _ = fresh.reply(line) }
+  expect fresh.reply("words") == @ask("words all")
 }
 
 test "a drawn game goes as the model says" (seed: Int?, turns: Turns) {

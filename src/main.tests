@@ -43,6 +43,6 @@ test "a seed gives other words, and the score names it" with scenarios {
   with_tool(() => {
     printed = run_command("--seed 7", input: "words\nscore\n").stdout
     expect printed.contains("sun*") and not printed.contains("sina")
-    expect printed.contains("# Play it again with --seed 7.\n")
+    expect printed.ends_with("# The score: 0 directions so far.\nseed 7\n\n")
   })
 }

@@ -54,10 +54,10 @@ fn history(word: Word) -> Text {
   indented_table(rows) + "  Today we say {spell(word.form)}, \"{word.gloss()}\".\n"
 }
 
-// Lists the directions so far, as lines that lead a new choir to the same speech.
+// Lists any seed and the directions so far, as lines that lead a new choir to the same speech.
 pub fn score(choir: Choir, seed: Int?) -> Text {
   var text = "# The score: {choir.score.size.with_noun("direction", "directions")} so far.\n"
-  if seed is some(number) { text += "# Play it again with --seed {number}.\n" }
+  if seed is some(number) { text += "seed {number}\n" }
   for at, direction in choir.score {
     text += "{name_sections(direction.sections)}: {describe(direction.change)}"
       + "  # year {(at + 1) * years_per_direction}\n"

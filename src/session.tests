@@ -288,6 +288,7 @@ test "a seed replaces an earlier one once every direction is undone, and keeps w
       Today we say gegux, "sun".
 
     """
+  expect session.reply("score") == "# The score: 0 directions so far.\nseed 3\n"
 }
 
 test "a seed is refused after a direction, even one that altered no word" {
@@ -306,11 +307,23 @@ test "a missing or bad seed is refused" {
   expect play(["drop h", "seed {bad}"]) == play(["seed {bad}"])
 }
 
+test "a score sets its own seed" {
+  score = "# The score: 1 direction so far.\nseed 7\naltos: drop every h  # year 50\n"
+  var first = Session(7), second = Session()
+  _ = first.reply("altos: drop h")
+  expect first.reply("score") == score
+
+  for line in score.lines() + ["seed 3"] { _ = second.reply(line) }
+  expect second.reply("altos: history sun").ends_with("Today we say sau, \"sun\".\n")
+  expect second.reply("score") == score
+}
+
 test "the printed score leads a new choir to the same speech" (seed: Int?, moves: Moves) {
-  var first = Session(seed), second = Session(seed)
+  var first = Session(seed), second = Session()
   for move in moves { _ = first.reply(move.line()) }
   for line in first.reply("score").lines() { _ = second.reply(line) }
   expect second.choir == first.choir
+  expect second.reply("score") == first.reply("score")
 }
 
 const jumble: List<Text> = [

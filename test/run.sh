@@ -20,7 +20,7 @@ wait $!
 [ "$(grep -c "doesn't know" out)" = 2 ]
 grep -q 'lay down the baton' out
 
-# After 100,000 years, the printed score still leads a new choir to the same words.
+# After 100,000 years, the printed score still leads a new choir, with no seed, to the same words.
 for _ in $(seq 250); do
   cat <<'LINES'
 raise every vowel before a nasal
@@ -36,6 +36,6 @@ done > directions
 { cat directions; echo score; } | "$PROGRAM" --seed 3 | sed -n '/^# The score/,$p' > score
 grep -q '# year 100000$' score
 { cat directions; echo words; } | "$PROGRAM" --seed 3 | sed -n '/^The words of/,$p' > first
-{ cat score; echo words; } | "$PROGRAM" --seed 3 | sed -n '/^The words of/,$p' > second
+{ cat score; echo words; } | "$PROGRAM" | sed -n '/^The words of/,$p' > second
 [ -s first ]
 cmp first second
