@@ -7,12 +7,26 @@ pub data Unclear { message: Text }
 
 pub type Phrase { words: List<Text>, at: Size = 0 }
 
-// Ignores case, most punctuation and whatever follows a #. A comma counts as a word.
+// Ignores case, most punctuation and whatever follows a #. A comma counts as a word. A point
+// before a digit is kept, so that ".5" isn't taken for 5.
 pub fn Phrase.new(line: Str) -> Phrase {
   var text = unicode.lower(line.cut('#').0).replace(",", " , ")
-  for mark in [".", ":", "!", "?", "\"", "*"] { text = text.replace(mark, " ") }
+  for mark in [":", "!", "?", "\"", "*"] { text = text.replace(mark, " ") }
 
-  Phrase { words: text.words().map(word => printf.replace_control_chars(word)) }
+  Phrase { words: without_periods(text).words().map(word => printf.replace_control_chars(word)) }
+}
+
+fn without_periods(text: Str) -> Text {
+  var kept = ""
+  for part in text.split('.') {
+    if not kept.is_empty() {
+      kept.push(if part.get(0) is some('0'..='9') { '.' } else { ' ' })
+    }
+
+    kept.add(part)
+  }
+
+  kept
 }
 
 pub fn Phrase.is_finished(self) -> Bool { @at >= @words.size }

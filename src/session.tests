@@ -299,10 +299,12 @@ test "a seed is refused after a direction, even one that altered no word" {
   expect session == before
 }
 
+expect play(["Seed 7."]) == "The founders now speak the vocabulary of seed 7.\n"
+
 test "a missing or bad seed is refused" {
   expect play(["seed"]) == "Expected a whole number, but the line ended.\n"
   expect play(["seed 7 8"]) == "Expected the end of the line, but found \"8\".\n"
-  bad = each("x", "1e3", "9223372036854775808")
+  bad = each("x", "1e3", "7.5", ".5", "9223372036854775808")
   expect play(["seed {bad}"]) == "Expected a whole number, but found \"{bad}\".\n"
   expect play(["drop h", "seed {bad}"]) == play(["seed {bad}"])
 }
