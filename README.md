@@ -100,6 +100,8 @@ These hold for every sound change, once it has been read, and every state of the
   would have left every word as it was. One that's turned down as matching "only a word of one
   sound" matches no longer word, and any other that matches a word of one sound matches a longer one
   too. Every other direction is taken.
+- A seed, once it has been read, is taken if, and only if, the score is empty. The whole choir then
+  starts afresh from that seed's words, and who is being led stays as it was.
 - When a line is refused, for any reason, nothing has changed.
 - The form in which a word is sung is its root after its section's changes, in the order of the score.
 
@@ -109,14 +111,17 @@ don't say that the program never panics, or that it always finishes inventing a 
 
 ## What's only tested
 - **Whole games,** against a separate model (src/games.tests). They're drawn with any seed, address
-  any choice of sections, and use `lead` and `undo`. Each reply to a direction, with its altered
-  words and its complaints, has to match the model's. So do the word list, the score, every printed
-  history, the song, the talk and the comparison of dialects. The model shares the lists of meanings,
-  fitting helpers, verses and sayings with the program. Nothing checks their English, or that of the
-  stories in the complaints.
+  any choice of sections, and use `lead`, `undo` and `seed`. Each reply to a direction, with its
+  altered words and its complaints, has to match the model's. So do the word list, the score, every
+  printed history, the song, the talk and the comparison of dialects. The model shares the lists of
+  meanings, fitting helpers, verses and sayings with the program. Nothing checks their English, or
+  that of the stories in the complaints.
 - **Reading a line,** and working out whom it addresses. The tests read each printed direction with
   a reader of their own (src/wording.tests). They also draw addresses, and try runs of up to three
-  sounds and classes. Other ways to word a line are tried by examples.
+  sounds and classes. Shared nouns are tried against a model (src/lists.tests), on lists of three and
+  on each pair of classes. Other ways to word a line are tried by examples.
+- **Typing back what's printed:** that a direction changes the same sounds again, and that a score,
+  played into a fresh start with no options, gives every section the same words.
 - **The tables of classes and verbs,** sound by sound, against phonetic features
   (src/phonetics.tests). The model has its own list of important words.
 - That the best helper goes into a compound, that `undo` restores the very same words, that no word
