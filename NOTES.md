@@ -1,13 +1,16 @@
 # Notes
 
 ## Open questions about the spec
-- **Should "between labial and velar stops" share its noun?** Here it doesn't, since the two sides are
-  two lists. It means after any labial and before a velar stop, and the reply is "between a labial
-  and a velar stop".
+- **Should "drop e and ai" get the hint about "+"?** Here it doesn't. The hint follows just the
+  refusals that ask for a sound. In this line the list ends at "e", so the refusal asks for a
+  condition, as it always has.
+- **May runs be listed with nothing between them?** Here they may, if a single sound stands on each
+  side of the gap, so "drop a+i a+u" is a list of two.
 
 ## Rules that must always hold
 1. A sound change alters every matching word of the sections that I gave it to, at every place
-   where it matches, and changes take effect in the order that I gave them.
+   where it matches, and changes take effect in the order that I gave them. Of matches that overlap,
+   it takes the leftmost, and then the longest.
 2. If I replay a word's printed history, I get exactly the word that they say now.
 3. Singers coin a compound only for an important word that really sounds the same as another
    important word of their own section.
@@ -16,6 +19,8 @@
 6. No everyday word is ever worn away to nothing, and a line that's refused changes nothing.
 7. A printed direction, typed back in, changes exactly the sounds that the original did.
 8. A score, played alone into a fresh start with no options, gives every section the same words.
+9. One direction never changes a sound twice, or feeds on its own results.
+10. No sound change leaves a word both longer than it was and longer than 40 sounds. A compound may.
 
 ## Other rules that a user would notice
 - The first 24 of the 52 words are important. A collision takes two of those, and any other pair of
@@ -27,7 +32,10 @@
 - A direction that could never alter any word, such as "raise every stop", is refused as a mistake.
 - A direction that could match only a word of one sound is refused for that, even if its verb is idle
   too or the choir has such a word. Stress counts, as in "raise stressed e after a vowel or at the
-  start, at the end". One that could match no word at all is refused as idle.
+  start, at the end". One that could match no word at all is refused as idle. A list with a run in
+  it can match a longer word, so "turn e and a+i into o at the start at the end" is taken.
+- A direction that would grow a word past 40 sounds is refused in the name of the first such
+  section, from sopranos to basses, and of its first such word in the list.
 - Collisions are judged after every word has changed. The word that's listed first keeps its form.
 - A compound puts another word's present form in front, and never sounds like a word in use. Words
   are repaired in the order of the list, so one that lends its form may get a compound just after.
@@ -49,10 +57,16 @@
   of it, such as "the bass choir" or "Mira and everyone", is refused.
 - In a list of sounds, "and", "or" and a comma all mean "any of these", apart from the "and" of
   "between ... and ...".
+- "between labial and velar stops" shares no noun, since its two sides are two lists. It means after
+  any labial and before a velar stop.
+- No article follows a "+", so "a" is always the vowel there. "+" joins sounds only in a direction.
+- `insert` names its sounds and then its conditions, and takes no "initial", "final" or stress.
+  "everywhere" isn't a condition.
 - "a" is an article before a consonant, so "before a t k" leaves the vowel out, and it takes "drop a,
   h" to drop both. Before a vowel it's the vowel, so "before a u" means "before a or u".
 - "stressed", "unstressed", "initial" and "final" apply to the whole list that follows. Only vowels
   have stress, so "drop unstressed vowels and h" is refused, and takes two directions.
-- Only single sounds may be listed with nothing between them, as in "p t k". A class right beside a
-  sound, as in "the vowel e", is refused, and so is one right after a plural, as in "nasals labials".
+- Two items may be listed with nothing between them only where single sounds meet, as in "p t k". A
+  class right beside a sound, as in "the vowel e", is refused, and so is one right after a plural, as
+  in "nasals labials".
 - A line that isn't understood gets its reason on standard output, and the exit code stays 0.
