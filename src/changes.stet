@@ -35,12 +35,23 @@ pub fn Verb.shift(self, sound: Sound) -> Sound { shifts[Int(self)][Int(sound)] }
 
 pub type Action = shift(Verb) | turn_into(Sound) | drop
 
-// What a sound becomes: one sound, or none if it's dropped.
-pub fn Action.outcome(self, sound: Sound) -> Sound? {
+// Adds what the sounds of one match become.
+fn Action.add_outcome(self, edit changed: Form, matched: [Sound]) {
+  claim changed == old changed + outcome(self, matched)
+
   match self {
-    :shift(verb) => verb.shift(sound)
-    :turn_into(other) => other
-    :drop => none
+    :shift(verb) => changed.extend(matched.map(sound => verb.shift(sound)))
+    :turn_into(other) => changed.push(other)
+    :drop => {}
+  }
+}
+
+// Says whether some sounds that fit the run would come out differently.
+fn Action.can_alter(self, run: Run) -> Bool {
+  match self {
+    :shift(verb) => run.any(pattern => pattern.has_any(sound => verb.shift(sound) != sound))
+    :turn_into(other) => run.size != 1 or run[0].has_any(sound => sound != other)
+    :drop => true
   }
 }
 
@@ -56,17 +67,49 @@ pub fn Pattern.has(self, sound: Sound) -> Bool {
   }
 }
 
-// What has to be on one side of a sound: any of the patterns, or else the edge of the word if
-// `or_edge` is set. A side that names nothing allows anything.
-pub data Side { patterns: List<Pattern> = [], or_edge: Bool = false }
+fn Pattern.has_any(self, is_wanted: fn(Sound) -> Bool) -> Bool {
+  Sound.all.any(sound => @has(sound) and is_wanted(sound))
+}
 
-pub fn Side.is_free(self) -> Bool { @patterns.is_empty() and not @or_edge }
+pub fn Pattern.has_vowel(self) -> Bool { @has_any(sound => Class.vowel.has(sound)) }
 
-// `neighbor` is none at the edge of the word.
-fn Side.allows(self, neighbor: Sound?) -> Bool {
-  if @is_free() { return true }
-  sound = neighbor else return @or_edge
-  @patterns.any(pattern => pattern.has(sound))
+// Sounds that stand side by side, as in "s+voiceless stop". A lone pattern is a run of one.
+pub type Run = List<Pattern> where it.size > 0
+
+fn stands_at(run: Run, form: [Sound], start: Int) -> Bool {
+  claim result == is_spelled(run, form, start)
+
+  if start < 0 or start > form.size - run.size { return false }
+  for at, pattern in run {
+    if not pattern.has(form[start + at]) { return false }
+  }
+
+  true
+}
+
+// Says whether any sounds fit the run. None fit one that has a "voiceless vowel".
+fn is_possible(run: Run) -> Bool { run.all(pattern => pattern.has_any(_ => true)) }
+
+// What has to be on one side of a match: any of the runs, or else the edge of the word if `or_edge`
+// is set. A side that names nothing allows anything.
+pub data Side { runs: List<Run> = [], or_edge: Bool = false }
+
+pub fn Side.is_free(self) -> Bool { @runs.is_empty() and not @or_edge }
+
+fn Side.allows_edge(self) -> Bool { @is_free() or @or_edge }
+
+fn Side.allows_before(self, form: [Sound], start: Size) -> Bool {
+  claim result == fits_left(self, form, start)
+
+  @is_free()
+    or (@or_edge and start == 0)
+    or @runs.any(run => stands_at(run, form, start - run.size))
+}
+
+fn Side.allows_after(self, form: [Sound], end: Size) -> Bool {
+  claim result == fits_right(self, form, end)
+
+  @is_free() or (@or_edge and end == form.size) or @runs.any(run => stands_at(run, form, end))
 }
 
 // A word's first vowel is stressed, and its other vowels are unstressed. A consonant is neither.
@@ -79,7 +122,7 @@ fn stress_at(form: [Sound], at: Size) -> Stress? {
   if form[..at].any(sound => Class.vowel.has(sound)) { :unstressed } else { :stressed }
 }
 
-pub type Targets = List<Pattern> where it.size > 0
+pub type Targets = List<Run> where it.size > 0
 
 pub data Change {
   action: Action,
@@ -89,34 +132,53 @@ pub data Change {
   right: Side = Side {},
 }
 
-fn Change.matches(self, form: [Sound], at: Size) -> Bool {
+// The size of the longest match that starts here, or 0 if none does. No target is longer than
+// `limit`. It goes size by size, so that the conditions aren't judged again for each target.
+fn Change.match_size(self, form: [Sound], at: Size, limit: Size) -> Size {
   require at < form.size
-  claim result == is_match(self, form, at)
+  proved require every run in @targets { run.size <= limit }
+  claim result == longest_match(self, form, at, form.size - at)
 
-  @targets.any(pattern => pattern.has(form[at]))
-    and (@stress is none or @stress == stress_at(form, at))
-    and @left.allows(form.get(at - 1))
-    and @right.allows(form.get(at + 1))
+  for size in reverse 1..min(limit, form.size - at) + 1 {
+    is_found = @targets.any(run => run.size == size and stands_at(run, form, at))
+      and (@stress is none or @stress == stress_at(form, at))
+      and @left.allows_before(form, at)
+      and @right.allows_after(form, at + size)
+    if is_found { return size }
+  }
+
+  0
 }
 
 // Every place is judged by the word as it was, so a change never feeds on its own results.
 pub fn Change.apply(self, form: [Sound]) -> Form {
   claim result == after_change(self, form)
 
-  var changed = List<Sound>()
-  for at, sound in form {
-    outcome: Sound? = if @matches(form, at) { @action.outcome(sound) } else { sound }
-    if outcome is some(kept) { changed.push(kept) }
+  var limit: Size = 0
+  for run in @targets { limit = max(limit, run.size) }
+
+  var changed = List<Sound>(), at: Size = 0
+  while at < form.size {
+    size = @match_size(form, at, limit)
+    if size == 0 {
+      changed.push(form[at])
+      at += 1
+    } else {
+      @action.add_outcome(edit changed, form[at..at + size])
+      at += size
+    }
   }
 
   changed
 }
 
-// Says whether the change could alter any word at all, which "raise every stop" couldn't.
+// Says whether the change could alter any word at all, which "raise every stop" couldn't. Targets
+// can be judged one by one: in the shortest word that has a target and meets the conditions,
+// there's no room for another match to hide it.
 pub fn Change.can_alter(self) -> Bool {
   (@can_be_first() or @can_follow())
     and (@can_be_last() or @can_precede())
-    and Sound.all.any(sound => @can_reach(sound) and @action.outcome(sound) != sound)
+    and @targets.any(run => @can_reach(run) and @action.can_alter(run))
 }
 
 // Says whether it could match a word of one sound and no longer word, whatever its action.
@@ -125,95 +187,79 @@ pub fn Change.matches_only_one_sound(self) -> Bool {
     and not @can_follow()
     and @can_be_last()
     and not @can_precede()
-    and Sound.all.any(sound => @can_reach(sound))
+    and @targets.any(run => @can_reach(run))
+    and @targets.all(run => run.size == 1 or not @can_reach(run))
 }
 
-fn Change.can_reach(self, sound: Sound) -> Bool {
-  @targets.any(pattern => pattern.has(sound)) and (@stress is none or Class.vowel.has(sound))
+fn Change.can_reach(self, run: Run) -> Bool {
+  is_possible(run) and (@stress is none or run[0].has_vowel())
 }
 
-// Where in a word a target could stand. The stressed vowel is the first, so it never follows a
+// Where in a word a match could stand. The stressed vowel is the first, so it never follows a
 // vowel, and an unstressed one never begins a word.
-fn Change.can_be_first(self) -> Bool { @left.allows(none) and @stress != :unstressed }
+fn Change.can_be_first(self) -> Bool { @left.allows_edge() and @stress != :unstressed }
 
 fn Change.can_follow(self) -> Bool {
-  Sound.all.any(sound => {
-    @left.allows(sound) and not (@stress == :stressed and Class.vowel.has(sound))
+  @left.is_free() or @left.runs.any(run => {
+    run.all(pattern => pattern.has_any(sound => @stress != :stressed or not Class.vowel.has(sound)))
   })
 }
 
-fn Change.can_be_last(self) -> Bool { @right.allows(none) }
+fn Change.can_be_last(self) -> Bool { @right.allows_edge() }
 
-fn Change.can_precede(self) -> Bool { Sound.all.any(sound => @right.allows(sound)) }
+fn Change.can_precede(self) -> Bool { @right.is_free() or @right.runs.any(run => is_possible(run)) }
 
 // A direction that's refused as idle would have left every word as it was.
 pub proof fn idle_change_alters_nothing(change: Change, form: Form) {
   require not change.can_alter()
   claim after_change(change, form) == form
-
-  prove every count in 0..=form.size { changed_prefix(change, form, count) == form[..count] }
 }
 
 // A direction that's refused for matching only a word of one sound matches no longer word.
-pub proof fn narrow_change_misses_longer_words(change: Change, form: Form, at: Int) {
+pub proof fn narrow_change_misses_longer_words(change: Change, form: Form, at: Int, size: Int) {
   require change.matches_only_one_sound() and form.size > 1
-  claim not is_match(change, form, at)
-
-  if 0 < at < form.size {
-    prove not change.can_follow() and not is_match(change, form, at) by {
-      side_allows(change.left, form, at - 1)
-    }
-  }
-
-  if at == 0 { side_allows(change.right, form, 1) }
+  claim not is_match(change, form, at, size)
 }
 
-// Any other direction that matches a word of one sound also matches some word of two.
+// Any other direction that matches a word of one sound also matches some longer word.
 pub proof fn other_change_matches_longer_words(change: Change, only: Sound) {
-  require not change.matches_only_one_sound() and is_match(change, [only], 0)
-  claim any other: Sound {
-    is_match(change, [other, only], 1) or is_match(change, [only, other], 0)
-  }
-
-  prove change.can_reach(only)
-  prove change.can_follow() or change.can_precede()
-  prove every other: Sound {
-    if change.left.allows(other) and not (change.stress == :stressed and Class.vowel.has(other)) {
-      is_match(change, [other, only], 1)
-    }
-  }
-
-  prove every other: Sound {
-    if change.right.allows(other) { is_match(change, [only, other], 0) }
-  }
-}
-
-proof fn side_allows(side: Side, form: Form, at: Int) {
-  require 0 <= at < form.size
-  claim fits_side(side, form, at) == side.allows(form[at])
+  require not change.matches_only_one_sound() and is_match(change, [only], 0, 1)
+  claim any form: [Sound] { form.size > 1 and has_match(change, form) }
 }
 
 // What a change means, for the claims. It's kept apart from the code above on purpose.
 
-spec fn is_named(patterns: [Pattern], sound: Sound) -> Bool {
-  any pattern in patterns {
-    match pattern {
-      :sound(named) => named == sound
-      :classes(classes) => every class in classes { class.has(sound) }
-    }
+spec fn is_named(pattern: Pattern, sound: Sound) -> Bool {
+  match pattern {
+    :sound(named) => named == sound
+    :classes(classes) => every class in classes { class.has(sound) }
   }
 }
 
-spec fn fits_side(side: Side, form: [Sound], at: Int) -> Bool {
-  (side.patterns.size == 0 and not side.or_edge)
-    or if 0 <= at < form.size { is_named(side.patterns, form[at]) } else { side.or_edge }
+spec fn is_spelled(run: [Pattern], form: [Sound], start: Int) -> Bool {
+  0 <= start
+    and start + run.size <= form.size
+    and every at, pattern in run { is_named(pattern, form[start + at]) }
 }
 
-spec fn is_match(change: Change, form: [Sound], at: Int) -> Bool {
+spec fn fits_left(side: Side, form: [Sound], start: Int) -> Bool {
+  (side.runs.size == 0 and not side.or_edge)
+    or (side.or_edge and start == 0)
+    or any run in side.runs { is_spelled(run, form, start - run.size) }
+}
+
+spec fn fits_right(side: Side, form: [Sound], end: Int) -> Bool {
+  (side.runs.size == 0 and not side.or_edge)
+    or (side.or_edge and end == form.size)
+    or any run in side.runs { is_spelled(run, form, end) }
+}
+
+// A target of this size stands here, and its conditions hold.
+spec fn is_match(change: Change, form: [Sound], at: Int, size: Int) -> Bool {
   0 <= at < form.size
-    and is_named(change.targets, form[at])
-    and fits_side(change.left, form, at - 1)
-    and fits_side(change.right, form, at + 1)
+    and any run in change.targets { run.size == size and is_spelled(run, form, at) }
+    and fits_left(change.left, form, at)
+    and fits_right(change.right, form, at + size)
     and if change.stress is some(stress) {
       Class.vowel.has(form[at])
         and (stress == :stressed) == every sound in form[..at] { not Class.vowel.has(sound) }
@@ -222,20 +268,37 @@ spec fn is_match(change: Change, form: [Sound], at: Int) -> Bool {
     }
 }
 
-// What the first `count` sounds of the word become.
-spec fn changed_prefix(change: Change, form: [Sound], count: Int) -> [Sound] {
-  if count <= 0 or count > form.size { return [] }
-  earlier = changed_prefix(change, form, count - 1)
-  sound = form[count - 1]
-  if not is_match(change, form, count - 1) { return earlier + [sound] }
-
-  match change.action {
-    :shift(verb) => earlier + [verb.shift(sound)]
-    :turn_into(other) => earlier + [other]
-    :drop => earlier
+spec fn has_match(change: Change, form: [Sound]) -> Bool {
+  any at in 0..form.size {
+    any size in 1..=form.size { is_match(change, form, at, size) }
   }
 }
 
-pub spec fn after_change(change: Change, form: [Sound]) -> [Sound] {
-  changed_prefix(change, form, form.size)
+// The size of the longest match here that has at most `most` sounds, or 0 if there's none.
+spec fn longest_match(change: Change, form: [Sound], at: Int, most: Int) -> Int {
+  claim result == 0 or (1 <= result <= most and is_match(change, form, at, result))
+  claim every size in result + 1..=most { not is_match(change, form, at, size) }
+
+  if most <= 0 { return 0 }
+  if is_match(change, form, at, most) { most } else { longest_match(change, form, at, most - 1) }
 }
+
+spec fn outcome(action: Action, matched: [Sound]) -> [Sound] {
+  match action {
+    :shift(verb) => matched.map(sound => verb.shift(sound))
+    :turn_into(other) => [other]
+    :drop => []
+  }
+}
+
+// What the word's sounds from here on become. The search goes on from the end of each match.
+spec fn changed_from(change: Change, form: [Sound], at: Int) -> [Sound] {
+  decreases form.size - at
+
+  if at < 0 or at >= form.size { return [] }
+  size = longest_match(change, form, at, form.size - at)
+  if size == 0 { return [form[at]] + changed_from(change, form, at + 1) }
+  outcome(change.action, form[at..at + size]) + changed_from(change, form, at + size)
+}
+
+pub spec fn after_change(change: Change, form: [Sound]) -> [Sound] { changed_from(change, form, 0) }

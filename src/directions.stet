@@ -1,6 +1,6 @@
 // Sound changes in English, such as "raise every vowel before a nasal": reading them, and writing
 // them so that they can be read again.
-import ./changes { Action, Change, Classes, Pattern, Side, Stress, Verb }
+import ./changes { Action, Change, Classes, Pattern, Run, Side, Stress, Verb }
 import ./phrases { Phrase, Unclear }
 import ./sounds { Class, Sound }
 
@@ -10,6 +10,7 @@ pub fn read_direction(edit phrase: Phrase) -> Change? {
   is_drop = phrase.peek() is "drop" | "delete"
   if verb is none and not is_drop and phrase.peek() is not "turn" | "change" { return none }
   phrase.advance()
+  phrase.split_at_plus()
 
   skip_article(edit phrase)
   var stress: Stress? = none, left = Side {}, right = Side {}
@@ -24,8 +25,8 @@ pub fn read_direction(edit phrase: Phrase) -> Change? {
     phrase.advance()
   }
 
-  targets = read_patterns(edit phrase, ["and", "or", ","])
-  if stress is some(kind) and targets.first_where(target => not has_vowel(target)) is some(target) {
+  targets = read_list(edit phrase, ["and", "or", ","])
+  if stress is some(kind) and targets.first_where(run => not run[0].has_vowel()) is some(target) {
     fail Unclear {
       message: "The choir has no such sound as \"{kind.name} {noun(target)}\". Only a vowel is "
         + "stressed or unstressed.",
@@ -40,10 +41,6 @@ pub fn read_direction(edit phrase: Phrase) -> Change? {
   var change = Change { action, targets, stress, left, right }
   while not phrase.is_finished() { read_condition(edit phrase, edit change) }
   change
-}
-
-fn has_vowel(pattern: Pattern) -> Bool {
-  Sound.all.any(sound => pattern.has(sound) and Class.vowel.has(sound))
 }
 
 fn read_new_sound(edit phrase: Phrase) -> Sound {
@@ -63,9 +60,9 @@ fn read_condition(edit phrase: Phrase, edit change: Change) {
     restrict(edit change.right, read_side(edit phrase, "end"))
   } else if phrase.accept(["between"]) {
     _ = phrase.accept(["two"])
-    left = Side { patterns: read_patterns(edit phrase, ["or", ","]) }
+    left = Side { runs: read_list(edit phrase, ["or", ","]) }
     right = if phrase.accept(["and"]) {
-      Side { patterns: read_patterns(edit phrase, ["or", ","]) }
+      Side { runs: read_list(edit phrase, ["or", ","]) }
     } else {
       left
     }
@@ -93,13 +90,13 @@ fn restrict(edit side: Side, take condition: Side) {
 
 // Reads what follows "after" or "before". `edge` is the edge of the word that's on that side.
 fn read_side(edit phrase: Phrase, edge: Str) -> Side {
-  patterns = read_patterns(edit phrase, ["and", "or", ","])
+  runs = read_list(edit phrase, ["and", "or", ","])
   or_edge = phrase.accept(["or"])
   if or_edge and not (phrase.accept(["at"]) and read_edge(edit phrase) == edge) {
     fail Unclear { message: "After that \"or\", expected a sound, a class or \"at the {edge}\"." }
   }
 
-  Side { patterns, or_edge }
+  Side { runs, or_edge }
 }
 
 // Reads what follows "at", and returns "start" or "end".
@@ -116,11 +113,11 @@ fn read_edge(edit phrase: Phrase) -> Text {
 }
 
 // An item of a list, as it was typed.
-type Item { pattern: Pattern, is_plural: Bool = false }
+type Item { run: Run, is_plural: Bool = false }
 
-// Reads a list such as "p t k", "p, t or k" or "a nasal or a voiced stop". Only single sounds may
+// Reads a list such as "p t k", "p, t or s+k" or "a nasal or a voiced stop". Only single sounds may
 // follow each other with no joiner, since "the vowel e" isn't a list of two.
-fn read_patterns(edit phrase: Phrase, joiners: [Str]) -> List<Pattern> {
+fn read_list(edit phrase: Phrase, joiners: [Str]) -> List<Run> {
   claim if succeeds { result.size > 0 }
 
   var items: List<Item> = [read_item(edit phrase)]
@@ -131,7 +128,7 @@ fn read_patterns(edit phrase: Phrase, joiners: [Str]) -> List<Pattern> {
     for _ in 0..gap { phrase.advance() }
     seam = "{phrase.previous()} {phrase.peek()}"
     next = read_item(edit phrase)
-    if gap == 0 and (next.pattern is :classes(_) or items.last()?.pattern is some(:classes(_))) {
+    if gap == 0 and (next.run[0] is :classes(_) or items[items.size - 1].run is [.., :classes(_)]) {
       fail Unclear {
         message: "Is \"{seam}\" one thing or two? Name a sound without its class, or put a comma "
           + "between them.",
@@ -143,23 +140,24 @@ fn read_patterns(edit phrase: Phrase, joiners: [Str]) -> List<Pattern> {
 }
 
 // Works from the right, so that "stop" reaches both the others in "labial, dental or velar stop".
-fn share_nouns(items: [Item]) -> List<Pattern> {
+fn share_nouns(items: [Item]) -> List<Run> {
   claim result.size == items.size
 
-  var patterns = items.map(item => item.pattern)
-  for at in reverse 1..patterns.size {
-    :classes(own) = items[at - 1].pattern else continue
-    if not items[at - 1].is_plural and borrowed(own, patterns[at]) is some(class) {
-      patterns[at - 1] = :classes(own + [class])
+  var runs = items.map(item => item.run)
+  for at in reverse 1..runs.size {
+    [:classes(own)] = items[at - 1].run else continue
+    if not items[at - 1].is_plural and borrowed(own, runs[at]) is some(class) {
+      runs[at - 1] = [:classes(own + [class])]
     }
   }
 
-  patterns
+  runs
 }
 
-// The word that an item in the singular borrows from the next, if it borrows one.
-fn borrowed(own: Classes, next: Pattern) -> Class? {
-  :classes([_, .., last]) = next else return none
+// The word that an item in the singular borrows from the next, if it borrows one. A run of several
+// sounds neither borrows nor lends.
+fn borrowed(own: Classes, next: Run) -> Class? {
+  [:classes([_, .., last])] = next else return none
   borrows =
     own[own.size - 1].is_describing() and not own.has(last) and some_sound_fits(own + [last])
   if borrows { last } else { none }
@@ -196,17 +194,25 @@ fn class_named(word: Str) -> Class? {
 
 fn read_item(edit phrase: Phrase) -> Item {
   skip_article(edit phrase)
+  var run: List<Pattern> = [read_pattern(edit phrase)]
+  while phrase.accept(["+"]) { run.push(read_pattern(edit phrase)) }
+  Item { run, is_plural: is_plural(phrase.previous()) }
+}
+
+fn is_plural(word: Str) -> Bool { class_named(word) is some(class) and word != class.name }
+
+fn read_pattern(edit phrase: Phrase) -> Pattern {
   if Sound.named(phrase.peek()) is some(sound) {
     phrase.advance()
-    return Item { pattern: :sound(sound) }
+    return :sound(sound)
   }
 
   // Nothing follows a plural, as in "voiced stops".
-  var classes = List<Class>(), is_plural = false
-  while not is_plural and class_named(phrase.peek()) is some(class) {
+  var classes = List<Class>()
+  while class_named(phrase.peek()) is some(class) {
     classes.push(class)
-    is_plural = phrase.peek() != class.name
     phrase.advance()
+    if is_plural(phrase.previous()) { break }
   }
 
   if classes.is_empty() {
@@ -217,12 +223,12 @@ fn read_item(edit phrase: Phrase) -> Item {
     fail Unclear { message: "The choir has no such sound as a {class_names(classes)}." }
   }
 
-  Item { pattern: :classes(classes), is_plural }
+  :classes(classes)
 }
 
 pub fn describe(change: Change) -> Text {
   stress: Text = if change.stress is some(kind) { "{kind.name} " } else { "" }
-  nouns = kept_apart(change.targets).map(pattern => noun(pattern))
+  nouns = kept_apart(change.targets).map(run => noun(run))
   targets = "every {stress}{nouns.join(" and ")}"
   command = match change.action {
     :shift(verb) => "{verb.name} {targets}"
@@ -238,7 +244,7 @@ fn describe_sides(left: Side, right: Side) -> Text {
     return describe_side(left, "after", "start") + describe_side(right, "before", "end")
   }
 
-  if left == right and left.patterns is [:classes(classes)] {
+  if left == right and left.runs is [[:classes(classes)]] {
     return " between {class_names(classes)}s"
   }
 
@@ -247,31 +253,33 @@ fn describe_sides(left: Side, right: Side) -> Text {
 
 fn describe_side(side: Side, preposition: Str, edge: Str) -> Text {
   if side.is_free() { return "" }
-  if side.patterns.is_empty() { return " at the {edge}" }
+  if side.runs.is_empty() { return " at the {edge}" }
   " {preposition} {alternatives(side)}" + if side.or_edge { " or at the {edge}" } else { "" }
 }
 
 fn alternatives(side: Side) -> Text {
-  kept_apart(side.patterns)
-    .map(pattern => if pattern is :classes(_) { "a {noun(pattern)}" } else { noun(pattern) })
+  kept_apart(side.runs)
+    .map(run => if run[0] is :classes(_) { "a {noun(run)}" } else { noun(run) })
     .join(" or ")
 }
 
 // Puts "vowel" or "consonant" after each item that would otherwise be read back as borrowing.
-fn kept_apart(list: [Pattern]) -> List<Pattern> {
-  var patterns = copy list
-  for at in reverse 1..patterns.size {
-    :classes(own) = list[at - 1] else continue
-    if borrowed(own, patterns[at]) is not none {
-      kind: Class = if has_vowel(list[at - 1]) { :vowel } else { :consonant }
-      patterns[at - 1] = :classes(own + [kind])
+fn kept_apart(list: [Run]) -> List<Run> {
+  var runs = copy list
+  for at in reverse 1..runs.size {
+    [:classes(own)] = list[at - 1] else continue
+    if borrowed(own, runs[at]) is not none {
+      kind: Class = if list[at - 1][0].has_vowel() { :vowel } else { :consonant }
+      runs[at - 1] = [:classes(own + [kind])]
     }
   }
 
-  patterns
+  runs
 }
 
-fn noun(pattern: Pattern) -> Text {
+fn noun(run: Run) -> Text { run.map(pattern => pattern_name(pattern)).join("+") }
+
+fn pattern_name(pattern: Pattern) -> Text {
   match pattern {
     :sound(sound) => sound.letter
     :classes(classes) => class_names(classes)

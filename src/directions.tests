@@ -1,3 +1,4 @@
+import ./drawn { Drawn }
 import ./lists { letters_of, meant, spelled_out }
 import ./model
 import ./wording { meaning_of }
@@ -14,8 +15,8 @@ fn heard(line: Str) -> Text {
 
 expect read("raise every vowel before a nasal") == Change {
   action: :shift(:raise),
-  targets: [:classes([:vowel])],
-  right: Side { patterns: [:classes([:nasal])] },
+  targets: [[:classes([:vowel])]],
+  right: Side { runs: [[:classes([:nasal])]] },
 }
 
 test "a direction can be worded in several ways" {
@@ -75,6 +76,28 @@ test "a consonant in a list of unstressed sounds isn't quietly spared" {
   expect heard("drop unstressed e, high vowels") == "drop every unstressed e and high vowel"
 }
 
+test "a run is read with or without spaces, and printed without" {
+  expect heard("turn a + u into o") == "turn every a+u into o"
+  expect heard("voice s+ voiceless stops, k +s") == "voice every s+voiceless stop and k+s"
+  expect heard("front back vowels before consonant+i")
+    == "front every back vowel before a consonant+i"
+  expect heard("drop h between vowel+s") == "drop every h between a vowel+s and a vowel+s"
+  expect heard("drop a+i a+u") == "drop every a+i and a+u"
+  expect heard("drop h before a k+a or a + k") == "drop every h before k+a or a+k"
+}
+
+test "a run that isn't clear is refused with the reason" {
+  expected = "Expected a sound or a class (\"sounds\" lists them), but"
+  expect heard("drop a+") == "{expected} the line ended."
+  expect heard(each("drop +a", "drop a++i", "drop a, +i")).ends_with("but found \"+\".")
+  expect heard("drop a+final n") == "{expected} found \"final\"."
+  expect heard("drop s + a nasal").starts_with("Is \"a nasal\" one thing or two?")
+  expect heard("drop s+stop k").starts_with("Is \"stop k\" one thing or two?")
+  expect heard("drop s+voiceless vowel") == "The choir has no such sound as a voiceless vowel."
+  expect heard("drop unstressed k+a")
+    == "The choir has no such sound as \"unstressed k+a\". Only a vowel is stressed or unstressed."
+}
+
 // A word of a list, and the letters that it stands for.
 table Term | word: Str | letters: Str | is_plural: Bool {
   a        | "a"       | "a"          | false
@@ -103,9 +126,9 @@ fn meant_by(terms: [Term]) -> List<Text>? {
 // The letters that the direction's last list stands for, or none if the direction is refused.
 fn last_list(line: Str) -> List<Text>? {
   change = read(line) catch _ { return none }
-  patterns = if change.right.is_free() { copy change.targets } else { copy change.right.patterns }
+  runs = if change.right.is_free() { copy change.targets } else { copy change.right.runs }
   Sound.all
-    .filter(sound => patterns.any(pattern => pattern.has(sound)))
+    .filter(sound => runs.any(run => run is [pattern] and pattern.has(sound)))
     .map(sound => "{sound.letter}")
 }
 
@@ -118,12 +141,12 @@ test "words side by side are a list of single sounds or one kind of sound, or el
   }
 }
 
-// The letters that each item of each of the change's lists stands for.
-fn letters_named(change: Change) -> List<List<Set<Text>>> {
-  [change.targets, change.left.patterns, change.right.patterns].map(patterns => {
-    patterns.map(pattern => {
+// The letters that stand at each place of each item of each of the change's lists.
+fn letters_named(change: Change) -> List<List<List<Set<Text>>>> {
+  [change.targets, change.left.runs, change.right.runs].map(runs => {
+    runs.map(run => run.map(pattern => {
       Set.of(Sound.all.filter(sound => pattern.has(sound)).map(sound => "{sound.letter}"))
-    })
+    }))
   })
 }
 
@@ -131,13 +154,14 @@ fn letters_named(change: Change) -> List<List<Set<Text>>> {
 fn expect_list_meant(frame: Str, items: [Text], joiner: Str) {
   change = read(frame.replace("_", items.join(joiner)))
   named = letters_named(change).first_where(list => list.size > 1) else panic("no list")
-  expect named == meant(items).map(item => Set.of(letters_of(item)))
+  expect named == meant(items).map(item => item.split('+').map(part => Set.of(letters_of(part))))
   expect_read_back(change)
 }
 
 const few_items: List<Text> = [
   "k", "labial", "labials", "voiced", "high", "nasal", "stop voiced", "voiceless dental",
   "voiced labials", "velar stops", "front vowel", "high rounded", "voiced velar nasal",
+  "s+labial", "velar stop+u", "k+velar stop",
 ]
 
 test "each item of a list means what the rule of shared nouns says" {
@@ -188,28 +212,32 @@ fn expect_read_back(change: Change) {
   }
 }
 
-test "a printed direction reads back as the same change" (change: Change) {
+test "a printed direction reads back as the same change" (drawn: Drawn) {
+  change = drawn.change()
   expect_read_back(change)
 }
 
-test "a printed direction says what the change does" (change: Change) {
+test "a printed direction says what the change does" (drawn: Drawn) {
+  change = drawn.change()
   expect meaning_of(describe(change)) == spelled_out(change)
 }
 
 // The vowel a is awkward, since it's also an article. So is "high", which could borrow a noun.
-const few_lists: List<List<Pattern>> = [
-  [:sound(:a)],
-  [:sound(:a), :sound(:k)],
-  [:classes([:vowel])],
-  [:classes([:voiceless, :stop]), :sound(:a)],
-  [:classes([:high, :vowel]), :sound(:a)],
-  [:classes([:high]), :classes([:front, :vowel])],
+const few_lists: List<List<Run>> = [
+  [[:sound(:a)]],
+  [[:sound(:a)], [:sound(:k)]],
+  [[:classes([:vowel])]],
+  [[:classes([:voiceless, :stop])], [:sound(:a)]],
+  [[:classes([:high, :vowel])], [:sound(:a)]],
+  [[:classes([:high])], [:classes([:front, :vowel])]],
+  [[:classes([:vowel]), :sound(:a)]],
+  [[:sound(:a), :classes([:high])], [:classes([:front, :vowel])]],
 ]
 
 fn few_sides() -> List<Side> {
-  none_named: List<List<Pattern>> = [[]]
-  (none_named + few_lists).flat_map(patterns => {
-    [false, true].map(or_edge => Side { patterns, or_edge })
+  none_named: List<List<Run>> = [[]]
+  (none_named + few_lists).flat_map(runs => {
+    [false, true].map(or_edge => Side { runs, or_edge })
   })
 }
 

@@ -1,7 +1,8 @@
 // Plays whole games through `Session.reply`, and compares what's printed with a plain model.
-import ./changes { Action, Change, Pattern, Side, Stress }
+import ./changes { Action, Change, Pattern, Run, Side, Stress }
 import ./choir { Direction, Section }
 import ./directions { describe }
+import ./drawn { alone }
 import ./helpers { Move, Seats, sections_of }
 import ./lists { spelled_out }
 import ./model
@@ -285,8 +286,13 @@ test "whatever its verb, a direction is refused just when its place is too narro
   action = each(Action.drop, :turn_into(:o), :shift(:raise), :shift(:devoice))
   stress: Stress? = each(none, :stressed, :unstressed)
   neighbors: List<List<Pattern>> = [[], [:sound(:a)], [:sound(:t)]]
-  sides = neighbors.flat_map(patterns => [false, true].map(or_edge => Side { patterns, or_edge }))
-  targets: List<Pattern> = [:sound(each(Sound.e, :g))]
+  sides = neighbors.flat_map(patterns => [false, true].map(or_edge => Side {
+    runs: alone(patterns),
+    or_edge,
+  }))
+
+  first = Pattern.sound(each(Sound.e, :g))
+  targets: List<Run> = each([[first]], [[first, :sound(:i)]], [[first], [first, :sound(:i)]])
   var game = Game()
   for left in sides {
     for right in sides {

@@ -1,6 +1,7 @@
 import ./changes { Change }
 import ./choir { Direction, Section }
 import ./directions { describe, read_direction }
+import ./drawn { Drawn }
 import ./phrases { Phrase }
 import ./wording { meaning_of }
 
@@ -24,6 +25,8 @@ pub table Common | line: Str {
   drop_onset     | "drop every consonant and vowel at the start"
   one_vowel      | "turn every vowel into a"
   one_consonant  | "turn every consonant into t"
+  fuse           | "turn every vowel+nasal and a+u into o"
+  umlaut         | "front every back vowel before a consonant+i"
 }
 
 // Each of the four bits stands for a section, so this draws one, two, three or all of them.
@@ -33,7 +36,7 @@ pub fn sections_of(seats: Seats) -> List<Section> {
   Section.all.filter(section => ((seats >> Int(section)) & 1) == 1)
 }
 
-pub type Choice = common(Common) | generated(Change)
+pub type Choice = common(Common) | generated(Drawn)
 
 // A move with no seats is addressed to nobody, and goes to the sections that are being led.
 pub data Move { seats: Seats?, choice: Choice }
@@ -44,7 +47,7 @@ pub fn Move.direction(self, led: [Section] = Section.all) -> Direction {
     sections: if @seats is some(seats) { sections_of(seats) } else { copy led },
     change: match @choice {
       :common(common) => meaning_of(common.line)
-      :generated(change) => change
+      :generated(drawn) => drawn.change()
     },
   }
 }

@@ -1,6 +1,6 @@
 // How the items of a list share a noun, as in "labial and velar stops". It's written from the rule
 // in README.md, works on words, and calls nothing of the program's reader or writer.
-import ./changes { Change, Pattern, Side }
+import ./changes { Change, Pattern, Run, Side }
 import ./phonetics
 import ./sounds { Class }
 
@@ -22,6 +22,7 @@ pub fn letters_of(item: Str) -> List<Text> {
 
 // The item with whatever it borrows from the next. Neither has an article.
 fn completed(item: Str, next: Str) -> Text {
+  if item.has('+') or next.has('+') { return item }
   (_, some(last)) = next.cut_last(' ') else return item
   longer = "{item} {singular(last)}"
   borrows = describing.any(word => " {item}".ends_with(" {word}"))
@@ -42,29 +43,31 @@ pub fn spelled_out(change: Change) -> Change {
   Change {
     ..change,
     targets: with_nouns(change.targets),
-    left: Side { ..change.left, patterns: with_nouns(change.left.patterns) },
-    right: Side { ..change.right, patterns: with_nouns(change.right.patterns) },
+    left: Side { ..change.left, runs: with_nouns(change.left.runs) },
+    right: Side { ..change.right, runs: with_nouns(change.right.runs) },
   }
 }
 
-fn with_nouns(patterns: [Pattern]) -> List<Pattern> {
-  if patterns.size <= 1 { return copy patterns }
-  rest = with_nouns(patterns[1..])
-  item = worded(patterns[0])
-  first: Pattern = match patterns[0] {
-    :classes(classes) if completed(item, worded(rest[0])) != item => {
+fn with_nouns(runs: [Run]) -> List<Run> {
+  if runs.size <= 1 { return copy runs }
+  rest = with_nouns(runs[1..])
+  item = worded(runs[0])
+  first: Run = match runs[0] {
+    [:classes(classes)] if completed(item, worded(rest[0])) != item => {
       is_vowel = phonetics.is_in("vowel", letters_of(item)[0])
-      :classes(classes + [if is_vowel { Class.vowel } else { Class.consonant }])
+      [:classes(classes + [if is_vowel { Class.vowel } else { Class.consonant }])]
     }
-    else => patterns[0]
+    else => runs[0]
   }
 
   [first] + rest
 }
 
-fn worded(pattern: Pattern) -> Text {
-  match pattern {
+fn worded(run: Run) -> Text {
+  parts: List<Text> = run.map(pattern => match pattern {
     :sound(sound) => sound.letter
     :classes(classes) => classes.map(class => class.name).join(" ")
-  }
+  })
+
+  parts.join("+")
 }

@@ -29,6 +29,14 @@ fn without_periods(text: Str) -> Text {
   kept
 }
 
+// Makes a word of each "+" that's still ahead. That's not for every line, since "+5" is a seed.
+pub fn Phrase.split_at_plus(edit self) {
+  if not @words[@at..].any(word => word.has('+')) { return }
+  for word in @words.split_off(@at) {
+    for part in word.replace("+", " + ").words() { @words.push(part) }
+  }
+}
+
 pub fn Phrase.is_finished(self) -> Bool { @at >= @words.size }
 
 // Returns a word that hasn't been read yet, or "" if the line ends before it.

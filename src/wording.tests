@@ -1,7 +1,7 @@
 // Reads a direction as the program prints it, by what its English says. It shares no code with the
 // program's reader or writer, so the two can't agree on a wrong wording unnoticed. It panics at
 // anything else.
-import ./changes { Action, Change, Pattern, Side, Stress, Verb }
+import ./changes { Action, Change, Pattern, Run, Side, Stress, Verb }
 import ./sounds { Class, Sound }
 
 pub fn meaning_of(wording: Str) -> Change {
@@ -20,27 +20,19 @@ pub fn meaning_of(wording: Str) -> Change {
 
   stress = Stress.from_name(subject.cut(' ').0)
   nouns = if stress is none { subject } else { subject.cut(' ').1 else panic("no sounds") }
-  targets = nouns.split_text(" and ").map(noun => {
-    if noun.char_count() == 1 { Pattern.sound(sound(noun)) } else { classes(noun) }
-  })
+  targets = nouns.split_text(" and ").map(noun => run(noun))
 
   neighbors = between else return Change { action, targets, stress, left, right }
   if left != Side {} or right != Side {} { panic("\"between\" names both sides") }
   (first, second) = match neighbors.cut_text(" and ") {
     (one, some(other)) => (alternatives(one), alternatives(other))
     (plural, none) => {
-      both: List<Pattern> = [classes(plural.strip_suffix("s") else panic("not a plural"))]
+      both: List<Run> = [[classes(plural.strip_suffix("s") else panic("not a plural"))]]
       (both, both)
     }
   }
 
-  Change {
-    action,
-    targets,
-    stress,
-    left: Side { patterns: first },
-    right: Side { patterns: second },
-  }
+  Change { action, targets, stress, left: Side { runs: first }, right: Side { runs: second } }
 }
 
 // Takes one side's condition off the end of the text.
@@ -48,14 +40,23 @@ fn cut_side(text: Str, preposition: Str, edge: Str) -> (Str, Side) {
   (start, some(condition)) = text.cut_text(preposition)
     else return (text.trim_suffix(edge), Side { or_edge: text.ends_with(edge) })
   or_edge = " or{edge}"
-  patterns = alternatives(condition.trim_suffix(or_edge))
-  (start, Side { patterns, or_edge: condition.ends_with(or_edge) })
+  runs = alternatives(condition.trim_suffix(or_edge))
+  (start, Side { runs, or_edge: condition.ends_with(or_edge) })
 }
 
-// Reads "k or a voiced stop".
-fn alternatives(text: Str) -> List<Pattern> {
+// Reads "k or a voiced stop+i". An item has "a" just if it begins with a class.
+fn alternatives(text: Str) -> List<Run> {
   text.split_text(" or ").map(item => {
-    if item.strip_prefix("a ") is some(names) { classes(names) } else { Pattern.sound(sound(item)) }
+    named = run(item.trim_prefix("a "))
+    if item.starts_with("a ") != (named[0] is :classes(_)) { panic("the article is wrong") }
+    named
+  })
+}
+
+fn run(text: Str) -> Run {
+  if text.contains(" +") or text.contains("+ ") { panic("a space beside a +") }
+  text.split('+').map(part => {
+    if part.char_count() == 1 { Pattern.sound(sound(part)) } else { classes(part) }
   })
 }
 

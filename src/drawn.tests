@@ -1,0 +1,90 @@
+// Changes for the tests to draw. A `Change` that's generated as it is has long runs of any sounds,
+// which hardly ever match, so most are drawn from narrower types.
+import ./changes { Action, Change, Pattern, Run, Side, Stress }
+import ./sounds { Form, Sound }
+
+pub type Drawn = singles(Singles) | dense(Dense) | whole(Change)
+
+pub fn Drawn.change(self) -> Change {
+  match self {
+    :singles(singles) => singles.change()
+    :dense(dense) => dense.change()
+    :whole(change) => change
+  }
+}
+
+// A change that names any sounds and classes, but no runs.
+pub data Singles {
+  action: Action,
+  targets: Patterns,
+  stress: Stress?,
+  left: (List<Pattern>, Bool),
+  right: (List<Pattern>, Bool),
+}
+
+pub type Patterns = List<Pattern> where it.size > 0
+
+// Makes a run of one from each pattern.
+pub fn alone(patterns: [Pattern]) -> List<Run> { patterns.map(pattern => [pattern]) }
+
+fn Singles.change(self) -> Change {
+  Change {
+    action: @action,
+    targets: alone(@targets),
+    stress: @stress,
+    left: Side { runs: alone(@left.0), or_edge: @left.1 },
+    right: Side { runs: alone(@right.0), or_edge: @right.1 },
+  }
+}
+
+// A change with a few short runs of a few sounds, so that its matches often meet and overlap.
+pub data Dense {
+  action: DenseAction,
+  targets: DenseTargets,
+  stress: Stress?,
+  left: DenseSide?,
+  right: DenseSide?,
+}
+
+pub table Letter | sound: Sound {
+  a              | :a
+  i              | :i
+  t              | :t
+}
+
+pub type Near = letter(Letter) | vowel | consonant
+pub type DenseRun = List<Near> where 1 <= it.size <= 3
+pub type DenseTargets = List<DenseRun> where 1 <= it.size <= 3
+pub type DenseSide = edge | one(DenseRun, Bool) | two(DenseRun, DenseRun)
+pub type DenseAction = raise | voice | turn_into(Letter) | drop
+
+pub fn form_of(letters: [Letter]) -> Form { letters.map(letter => letter.sound) }
+
+fn run_of(run: DenseRun) -> Run {
+  run.map(near => match near {
+    :letter(letter) => Pattern.sound(letter.sound)
+    :vowel => Pattern.classes([:vowel])
+    :consonant => Pattern.classes([:consonant])
+  })
+}
+
+fn side_of(side: DenseSide?) -> Side {
+  match side {
+    none => Side {}
+    some(:edge) => Side { or_edge: true }
+    some(:one(run, or_edge)) => Side { runs: [run_of(run)], or_edge }
+    some(:two(first, second)) => Side { runs: [run_of(first), run_of(second)] }
+  }
+}
+
+pub fn Dense.change(self) -> Change {
+  action: Action = match @action {
+    :raise => :shift(:raise)
+    :voice => :shift(:voice)
+    :turn_into(letter) => :turn_into(letter.sound)
+    :drop => :drop
+  }
+
+  targets = @targets.map(run => run_of(run))
+  Change { action, targets, stress: @stress, left: side_of(@left), right: side_of(@right) }
+}
