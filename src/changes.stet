@@ -33,7 +33,9 @@ fn tabulate_shifts() -> [[Sound; Sound.all.size]; Verb.all.size] {
 
 pub fn Verb.shift(self, sound: Sound) -> Sound { shifts[Int(self)][Int(sound)] }
 
-pub type Action = shift(Verb) | turn_into(Sound) | drop
+pub type Sounds = Form where it.size > 0
+
+pub type Action = shift(Verb) | turn_into(Sounds) | drop
 
 // Adds what the sounds of one match become.
 fn Action.add_outcome(self, edit changed: Form, matched: [Sound]) {
@@ -41,7 +43,7 @@ fn Action.add_outcome(self, edit changed: Form, matched: [Sound]) {
 
   match self {
     :shift(verb) => changed.extend(matched.map(sound => verb.shift(sound)))
-    :turn_into(other) => changed.push(other)
+    :turn_into(sounds) => changed.extend(sounds)
     :drop => {}
   }
 }
@@ -50,7 +52,8 @@ fn Action.add_outcome(self, edit changed: Form, matched: [Sound]) {
 fn Action.can_alter(self, run: Run) -> Bool {
   match self {
     :shift(verb) => run.any(pattern => pattern.has_any(sound => verb.shift(sound) != sound))
-    :turn_into(other) => run.size != 1 or run[0].has_any(sound => sound != other)
+    :turn_into(sounds) => run.size != sounds.size
+      or any at, pattern in run { pattern.has_any(sound => sound != sounds[at]) }
     :drop => true
   }
 }
@@ -286,7 +289,7 @@ spec fn longest_match(change: Change, form: [Sound], at: Int, most: Int) -> Int 
 spec fn outcome(action: Action, matched: [Sound]) -> [Sound] {
   match action {
     :shift(verb) => matched.map(sound => verb.shift(sound))
-    :turn_into(other) => [other]
+    :turn_into(sounds) => sounds
     :drop => []
   }
 }

@@ -15,7 +15,7 @@ test "a change alters every place that matches, and no other" {
 }
 
 test "a change doesn't feed on its own results" {
-  spread = Change { action: :turn_into(:n), targets: [[:sound(:t)]], left: beside(:nasal) }
+  spread = Change { action: :turn_into([:n]), targets: [[:sound(:t)]], left: beside(:nasal) }
   expect after(spread, "anttt") == "anntt"
 
   final = Change { action: :drop, targets: [[:classes([:vowel])]], right: Side { or_edge: true } }
@@ -44,6 +44,7 @@ test directed {
   // Matches are taken from the left and never overlap.
   "turn a+a into o", "aaa"                           => "oa"
   "turn a+a into a", "aaaa"                          => "aa"
+  "turn a into a+a", "aa"                            => "aaaa"
   "turn a+t and t+i+k into o", "atik"                => "oik"
   // The longest whose conditions hold wins, wherever it's listed.
   "turn n and n+d into r", "rinda"                   => "rira"
@@ -98,7 +99,7 @@ test "stress and the edges of the word rule out some places" {
   patterns: List<Pattern> = each([], [:sound(:a)], [:sound(:t)], [:sound(:a), :sound(:t)])
   left = Side { runs: alone(patterns), or_edge: each(false, true) }
   right = each(Side {}, Side { or_edge: true }, Side { runs: [[:sound(:t)]], or_edge: true })
-  action = each(Action.drop, :turn_into(:o))
+  action = each(Action.drop, :turn_into([:o]))
   change = Change { action, targets: [[:sound(each(Sound.e, :k))]], stress, left, right }
   expect change.can_alter() == model.could_alter(change)
 }

@@ -2,7 +2,7 @@
 part proofs/choir
 
 import ./changes { Change, after_change }
-import ./dialects { Dialect, has_followed, survives }
+import ./dialects { Dialect, has_followed, is_first_harmed, is_overgrown, is_silenced, survives }
 import ./sounds { Form, Sound }
 import ./vocabulary { Meaning }
 import ./words { Step, replayed }
@@ -33,6 +33,9 @@ pub data Direction { sections: List<Section>, change: Change }
 // The direction would have left nothing of this word.
 pub data Silenced { section: Section, meaning: Meaning }
 
+// The direction would have grown this word past the limit.
+pub data Overgrown { section: Section, meaning: Meaning }
+
 pub type Choir { dialects: [Dialect; 4], pub readonly score: List<Direction> }
   // Every history follows the score: no direction is skipped, made up or out of order.
   claim every section: Section { keeps_score(@dialects[Int(section)], @score, section) }
@@ -62,6 +65,19 @@ spec fn is_run_for(change: Change, year: Int, form: [Sound], run: [Step]) -> Boo
   }
 }
 
+spec fn is_first_to_refuse(
+  choir: Choir,
+  given: Direction,
+  section: Section,
+  meaning: Meaning,
+) -> Bool {
+  is_first_harmed(choir.dialect(section), given.change, meaning)
+    and any at, named in given.sections {
+      named == section
+        and every other in given.sections[..at] { survives(choir.dialect(other), given.change) }
+    }
+}
+
 pub fn Choir.new(roots: [Form]) -> Choir {
   founders = Dialect(roots)
   Choir { dialects: [founders, founders, founders, founders], score: [] }
@@ -72,17 +88,31 @@ pub fn Choir.dialect(self, section: Section) -> read Dialect { @dialects[Int(sec
 pub fn Choir.year(self) -> Int { @score.size * years_per_direction }
 
 pub fn Choir.conduct(edit self, direction: Direction) {
-  // A direction is refused only if it would silence a word, and then it changes nothing.
+  // A direction is refused only if it would silence or overgrow a word, and then it changes
+  // nothing.
   claim succeeds == every section in direction.sections {
     survives((old self).dialect(section), direction.change)
   }
 
   claim if fails { identical(self, old self) }
 
-  // A refusal names a word that would really have been lost.
+  // A refusal names the first word that would have been harmed, and says rightly how.
   claim if fails Silenced { section, meaning } {
-    direction.sections.has(section)
-      and after_change(direction.change, @dialect(section).word(meaning).form).size == 0
+    is_first_to_refuse(self, direction, section, meaning)
+      and is_silenced(direction.change, @dialect(section).word(meaning).form)
+  }
+
+  claim if fails Overgrown { section, meaning } {
+    is_first_to_refuse(self, direction, section, meaning)
+      and is_overgrown(direction.change, @dialect(section).word(meaning).form)
+  }
+
+  // No word anywhere grows past 40 sounds, unless it has just been given a compound.
+  claim every section: Section {
+    every at, word in @dialect(section).words {
+      word.form.size <= max(40, (old self).dialect(section).words[at].form.size)
+        or (word.steps.last() is some(step) and step.year == @year() and step.cause is :compound(_))
+    }
   }
 
   // The sections that it's given to follow it, and the others speak as they did.
@@ -103,9 +133,12 @@ pub fn Choir.conduct(edit self, direction: Direction) {
   }
 
   for section in direction.sections {
-    if @dialect(section).silenced_by(direction.change) is some(meaning) {
+    meaning = @dialect(section).harmed_by(direction.change) else continue
+    if direction.change.apply(@dialect(section).word(meaning).form).is_empty() {
       fail Silenced { section, meaning }
     }
+
+    fail Overgrown { section, meaning }
   }
 
   year = @year() + years_per_direction

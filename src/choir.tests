@@ -58,6 +58,16 @@ test "the choir agrees with a plain model" (moves: Moves) {
       continue
     }
 
+    is_too_long = given.sections.any(section => {
+      before.spellings(section).any(word => model.balloons(given.change, word))
+    })
+
+    if is_too_long {
+      expect choir.conduct(given) fails Overgrown { .. }
+      expect choir == before
+      continue
+    }
+
     choir.conduct(given)
     expect choir.score == before.score + [given]
     for section in Section.all {

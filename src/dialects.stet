@@ -38,16 +38,39 @@ pub fn Dialect.word(self, meaning: Meaning) -> read Word {
   @words[Int(meaning)]
 }
 
-// Finds a word that the change would wear away to nothing.
-pub fn Dialect.silenced_by(self, change: Change) -> Meaning? {
-  claim (result is none) == survives(self, change)
-  claim if result is some(meaning) { after_change(change, @word(meaning).form).size == 0 }
+// No sound change may grow a word past this many sounds, though a compound may.
+pub const max_sounds = 40
 
-  @words.first_where(word => change.apply(word.form).is_empty())?.meaning
+// Finds the first word that the change would wear away to nothing, or grow past the limit.
+pub fn Dialect.harmed_by(self, change: Change) -> Meaning? {
+  claim (result is none) == survives(self, change)
+  claim if result is some(meaning) { is_first_harmed(self, change, meaning) }
+
+  @words.first_where(word => {
+    size = change.apply(word.form).size
+    size == 0 or size > max(word.form.size, max_sounds)
+  })?.meaning
+}
+
+pub spec fn is_silenced(change: Change, form: [Sound]) -> Bool {
+  after_change(change, form).size == 0
+}
+
+pub spec fn is_overgrown(change: Change, form: [Sound]) -> Bool {
+  after_change(change, form).size > form.size and after_change(change, form).size > 40
+}
+
+spec fn is_harmed(change: Change, form: [Sound]) -> Bool {
+  is_silenced(change, form) or is_overgrown(change, form)
+}
+
+pub spec fn is_first_harmed(dialect: Dialect, change: Change, meaning: Meaning) -> Bool {
+  is_harmed(change, dialect.word(meaning).form)
+    and every word in dialect.words[..Int(meaning)] { not is_harmed(change, word.form) }
 }
 
 pub spec fn survives(dialect: Dialect, change: Change) -> Bool {
-  every word in dialect.words { after_change(change, word.form).size > 0 }
+  every word in dialect.words { not is_harmed(change, word.form) }
 }
 
 // The change alone makes this important word sound like an earlier important one.

@@ -53,5 +53,5 @@ test "the singers cope even when every word has become the same" {
   expect important.count(word => word.form.size == 1) == 1
 }
 
-expect after([]).silenced_by(direction("drop vowels and nasals")) == :mother
-expect after([]).silenced_by(direction("drop vowels")) is none
+expect after([]).harmed_by(direction("drop vowels and nasals")) == :mother
+expect after([]).harmed_by(direction("drop vowels")) is none

@@ -1,6 +1,6 @@
 // Sound changes in English, such as "raise every vowel before a nasal": reading them, and writing
 // them so that they can be read again.
-import ./changes { Action, Change, Classes, Pattern, Run, Side, Stress, Verb }
+import ./changes { Action, Change, Classes, Pattern, Run, Side, Sounds, Stress, Verb }
 import ./phrases { Phrase, Unclear }
 import ./sounds { Class, Sound }
 
@@ -35,7 +35,7 @@ pub fn read_direction(edit phrase: Phrase) -> Change? {
 
   action: Action = match verb {
     some(shift) => :shift(shift)
-    none => if is_drop { :drop } else { :turn_into(read_new_sound(edit phrase)) }
+    none => if is_drop { :drop } else { :turn_into(read_replacement(edit phrase)) }
   }
 
   var change = Change { action, targets, stress, left, right }
@@ -43,12 +43,20 @@ pub fn read_direction(edit phrase: Phrase) -> Change? {
   change
 }
 
-fn read_new_sound(edit phrase: Phrase) -> Sound {
+fn read_replacement(edit phrase: Phrase) -> Sounds {
   if not phrase.accept(["into", "to"]) { fail phrase.expected("\"into\" and a sound") }
+  read_sounds(edit phrase, "one sound to turn it into")
+}
+
+// Reads a sound, or a run of sounds with no classes.
+fn read_sounds(edit phrase: Phrase, wanted: Str) -> Sounds {
   skip_article(edit phrase)
-  sound = Sound.named(phrase.peek()) else fail phrase.expected("one sound to turn it into")
-  phrase.advance()
-  sound
+  var sounds = List<Sound>()
+  loop {
+    sounds.push(Sound.named(phrase.peek()) else fail phrase.expected(wanted))
+    phrase.advance()
+    if not phrase.accept(["+"]) { return sounds }
+  }
 }
 
 fn read_condition(edit phrase: Phrase, edit change: Change) {
@@ -232,7 +240,7 @@ pub fn describe(change: Change) -> Text {
   targets = "every {stress}{nouns.join(" and ")}"
   command = match change.action {
     :shift(verb) => "{verb.name} {targets}"
-    :turn_into(sound) => "turn {targets} into {sound.letter}"
+    :turn_into(sounds) => "turn {targets} into {joined(sounds)}"
     :drop => "drop {targets}"
   }
 
@@ -278,6 +286,8 @@ fn kept_apart(list: [Run]) -> List<Run> {
 }
 
 fn noun(run: Run) -> Text { run.map(pattern => pattern_name(pattern)).join("+") }
+
+fn joined(sounds: Sounds) -> Text { sounds.map(sound => sound.letter).join("+") }
 
 fn pattern_name(pattern: Pattern) -> Text {
   match pattern {

@@ -82,6 +82,7 @@ test "a run is read with or without spaces, and printed without" {
   expect heard("front back vowels before consonant+i")
     == "front every back vowel before a consonant+i"
   expect heard("drop h between vowel+s") == "drop every h between a vowel+s and a vowel+s"
+  expect heard("turn k to a t + sh before i") == "turn every k into t+š before i"
   expect heard("drop a+i a+u") == "drop every a+i and a+u"
   expect heard("drop h before a k+a or a + k") == "drop every h before k+a or a+k"
 }
@@ -90,6 +91,8 @@ test "a run that isn't clear is refused with the reason" {
   expected = "Expected a sound or a class (\"sounds\" lists them), but"
   expect heard("drop a+") == "{expected} the line ended."
   expect heard(each("drop +a", "drop a++i", "drop a, +i")).ends_with("but found \"+\".")
+  expect heard("turn k into t+stop") == "Expected one sound to turn it into, but found \"stop\"."
+  expect heard("turn k into t+") == "Expected one sound to turn it into, but the line ended."
   expect heard("drop a+final n") == "{expected} found \"final\"."
   expect heard("drop s + a nasal").starts_with("Is \"a nasal\" one thing or two?")
   expect heard("drop s+stop k").starts_with("Is \"stop k\" one thing or two?")
@@ -242,7 +245,7 @@ fn few_sides() -> List<Side> {
 }
 
 test "every shape of direction is printed as it's meant, and read as it's printed" {
-  action = each(Action.drop, :shift(:front), :turn_into(:a))
+  action = each(Action.drop, :shift(:front), :turn_into([:a]))
   stress: Stress? = each(none, :stressed, :unstressed)
   for targets in few_lists {
     for left in few_sides() {

@@ -56,7 +56,8 @@ pub type Near = letter(Letter) | vowel | consonant
 pub type DenseRun = List<Near> where 1 <= it.size <= 3
 pub type DenseTargets = List<DenseRun> where 1 <= it.size <= 3
 pub type DenseSide = edge | one(DenseRun, Bool) | two(DenseRun, DenseRun)
-pub type DenseAction = raise | voice | turn_into(Letter) | drop
+pub type DenseSounds = List<Letter> where 1 <= it.size <= 3
+pub type DenseAction = raise | voice | turn_into(DenseSounds) | drop
 
 pub fn form_of(letters: [Letter]) -> Form { letters.map(letter => letter.sound) }
 
@@ -81,7 +82,7 @@ pub fn Dense.change(self) -> Change {
   action: Action = match @action {
     :raise => :shift(:raise)
     :voice => :shift(:voice)
-    :turn_into(letter) => :turn_into(letter.sound)
+    :turn_into(letters) => :turn_into(form_of(letters))
     :drop => :drop
   }
 

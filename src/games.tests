@@ -152,6 +152,13 @@ fn Game.direct(edit self, line: Str, given: Direction) {
       return
     }
 
+    if before.first_where(entry => model.balloons(given.change, entry.form)) is some(long) {
+      expect reply
+        == "The {section.name} refuse: {long.form}, \"{long.name}\", would grow past 40 sounds. "
+          + "Nobody's speech has changed.\n"
+      return
+    }
+
     era[Int(section)] = followed(before, given.change, @year() + 50)
   }
 
@@ -283,7 +290,7 @@ test "a direction reaches any choice of sections, however they're called" {
 }
 
 test "whatever its verb, a direction is refused just when its place is too narrow" {
-  action = each(Action.drop, :turn_into(:o), :shift(:raise), :shift(:devoice))
+  action = each(Action.drop, :turn_into([:o]), :shift(:raise), :shift(:devoice))
   stress: Stress? = each(none, :stressed, :unstressed)
   neighbors: List<List<Pattern>> = [[], [:sound(:a)], [:sound(:t)]]
   sides = neighbors.flat_map(patterns => [false, true].map(or_edge => Side {
@@ -314,4 +321,21 @@ test "the singers repair as the model says when every word has become the same" 
   ])
   game.expect_words()
   game.expect_histories(:sopranos)
+}
+
+test "a compound may pass 40 sounds, and may then change so long as it doesn't grow" {
+  long = List.filled(38, "ö").join("+")
+  var game = scripted([
+    (6, "turn every s+i and s+e into {long} before n"),
+    (15, "turn every ö into ü"),
+    (15, "turn every t+i+r into t"),
+    (15, "turn every ü into u+u at the start"),
+    (15, "turn every ü into u+u after u"),
+    (9, "turn every n+a into n+a+a"),
+  ])
+  expect game.score.size == 4
+  expect game.speech(:altos)[..2].map(entry => entry.form.char_count()) == [40, 42]
+  game.expect_words()
+  game.expect_score()
+  game.expect_histories(:altos)
 }

@@ -27,6 +27,7 @@ pub table Common | line: Str {
   one_consonant  | "turn every consonant into t"
   fuse           | "turn every vowel+nasal and a+u into o"
   umlaut         | "front every back vowel before a consonant+i"
+  lengthen       | "turn every vowel into a+i+a+u"
 }
 
 // Each of the four bits stands for a section, so this draws one, two, three or all of them.

@@ -35,7 +35,7 @@ fn conditions_hold(change: Change, before: [Text], after: [Text]) -> Bool {
 fn replacement(change: Change, letters: [Text]) -> Text {
   match change.action {
     :drop => ""
-    :turn_into(sound) => sound.letter
+    :turn_into(sounds) => sounds.map(sound => sound.letter).join("")
     :shift(verb) => letters.map(letter => "{phonetics.shifted(verb.name, letter)}").join("")
   }
 }
@@ -73,6 +73,11 @@ pub fn changed(change: Change, word: Str) -> Text {
   }
 
   output + letters[done..].join("")
+}
+
+pub fn balloons(change: Change, word: Str) -> Bool {
+  size = changed(change, word).char_count()
+  size > word.char_count() and size > 40
 }
 
 fn letters_for(pattern: Pattern) -> List<Text> {

@@ -65,3 +65,117 @@ test "a run is a target or a condition, and shares no noun" {
 
     """
 }
+
+test "sounds fuse and split" {
+  lines: List<Str> = [
+    "turn a+u into o",
+    "turn stressed e into i + e before a consonant+consonant",
+    "turn k into t+s before a front vowel",
+    "turn s+t+s and k+t into sh",
+    "history star",
+    "score",
+  ]
+  expect replies(lines) == """
+    Year 50. You teach the whole choir to turn every a+u into o.
+    It alters 1 word:
+      wind  fau > fo
+    Overheard: "You hear the hill wind in the reeds."
+      the old say    ne kum fau suli kelu
+      the young say  ne kum fo suli kelu
+
+    Year 100. You teach the whole choir to turn every stressed e into i+e before a consonant+consonant.
+    It alters 1 word:
+      star  eski > ieski
+    Overheard: "We can see the moon and the stars."
+      the old say    mi sena eski ikte
+      the young say  mi sena ieski ikte
+
+    Year 150. You teach the whole choir to turn every k into t+s before a front vowel.
+    It alters 3 words:
+      day  kiru > tsiru  star  ieski > iestsi  hear  kelu > tselu
+    Overheard: "You hear the hill wind in the reeds."
+      the old say    ne kum fo suli kelu
+      the young say  ne kum fo suli tselu
+
+    Year 200. You teach the whole choir to turn every s+t+s and k+t into š.
+    It alters 2 words:
+      star  iestsi > ieši  see  ikte > iše
+    Overheard: "We can see the moon and the stars."
+      the old say    mi sena iestsi ikte
+      the young say  mi sena ieši iše
+
+    Tam recounts it for the whole choir:
+      year 0    eski    the founders' word for "star"
+      year 100  ieski   turn every stressed e into i+e before a consonant+consonant
+      year 150  iestsi  turn every k into t+s before a front vowel
+      year 200  ieši    turn every s+t+s and k+t into š
+      Today we say ieši, "star".
+
+    # The score: 4 directions so far.
+    whole choir: turn every a+u into o  # year 50
+    whole choir: turn every stressed e into i+e before a consonant+consonant  # year 100
+    whole choir: turn every k into t+s before a front vowel  # year 150
+    whole choir: turn every s+t+s and k+t into š  # year 200
+
+    """
+}
+
+test "the leftmost match wins, and then the longest" {
+  lines: List<Str> = [
+    "turn a+u into a+a+a",
+    "turn a+a into o",
+    "turn n and n+d into r after i",
+    "turn s and s+k into h before k",
+    "turn vowel+nasal and u+k into o after n",
+    "history wind",
+    "history river",
+  ]
+  expect replies(lines) == """
+    Year 50. You teach the whole choir to turn every a+u into a+a+a.
+    It alters 1 word:
+      wind  fau > faaa
+    Overheard: "You hear the hill wind in the reeds."
+      the old say    ne kum fau suli kelu
+      the young say  ne kum faaa suli kelu
+
+    Year 100. You teach the whole choir to turn every a+a into o.
+    It alters 1 word:
+      wind  faaa > foa
+    Overheard: "You hear the hill wind in the reeds."
+      the old say    ne kum faaa suli kelu
+      the young say  ne kum foa suli kelu
+
+    Year 150. You teach the whole choir to turn every n and n+d into r after i.
+    It alters 2 words:
+      sun  sina > sira  river  rinda > rira
+    Overheard: "A stranger is coming by the river road."
+      the old say    tagu rinda wan welo
+      the young say  tagu rira wan welo
+
+    Year 200. You teach the whole choir to turn every s and s+k into h before k.
+    It alters 2 words:
+      star  eski > ehki  ash  aska > ahka
+    Overheard: "The old dog sleeps in the fire's ashes."
+      the old say    gan huro dela aska nanuk
+      the young say  gan huro dela ahka nanuk
+
+    Year 250. You teach the whole choir to turn every vowel+nasal and u+k into o after n.
+    It alters 2 words:
+      eat  namut > nout  sleep  nanuk > noo
+    Overheard: "You're eating bread and honey."
+      the old say    ne pano mel namut
+      the young say  ne pano mel nout
+
+    Ivo recounts it for the whole choir:
+      year 0    fau   the founders' word for "wind"
+      year 50   faaa  turn every a+u into a+a+a
+      year 100  foa   turn every a+a into o
+      Today we say foa, "wind".
+
+    Ivo recounts it for the whole choir:
+      year 0    rinda  the founders' word for "river"
+      year 150  rira   turn every n and n+d into r after i
+      Today we say rira, "river".
+
+    """
+}

@@ -1,8 +1,8 @@
 // One sitting with the choir: understands each of the conductor's lines, and replies to it.
 import ./audience { Audience, Sections, read_audience }
 import ./changes { Change }
-import ./choir { Choir, Direction, Section, Silenced }
-import ./dialects { survives }
+import ./choir { Choir, Direction, Overgrown, Section, Silenced }
+import ./dialects { max_sounds, survives }
 import ./directions { describe, read_direction }
 import ./help
 import ./invention { invent_roots }
@@ -14,7 +14,7 @@ import ./song
 import ./sounds { spell }
 import ./survey
 import ./talk
-import ./vocabulary { founding_roots }
+import ./vocabulary { Meaning, founding_roots }
 
 // `led` has the sections that hear a line which isn't addressed to anyone.
 pub type Session {
@@ -38,13 +38,24 @@ pub fn Session.reply(edit self, line: Str) -> Text {
   @obey(edit phrase) catch e {
     match e {
       Unclear(unclear) => "{unclear.message}\n"
-      Silenced(silenced) => {
-        form = @choir.dialect(silenced.section).word(silenced.meaning).form
-        "The {silenced.section.name} refuse: nothing would be left of {spell(form)}, "
-          + "\"{silenced.meaning.name}\". Nobody's speech has changed.\n"
+      Silenced(lost) => {
+        word = @quote(lost.section, lost.meaning)
+        refusal(lost.section, "nothing would be left of {word}")
+      }
+      Overgrown(long) => {
+        word = @quote(long.section, long.meaning)
+        refusal(long.section, "{word}, would grow past {max_sounds} sounds")
       }
     }
   }
+}
+
+fn Session.quote(self, section: Section, meaning: Meaning) -> Text {
+  "{spell(@choir.dialect(section).word(meaning).form)}, \"{meaning.name}\""
+}
+
+fn refusal(section: Section, reason: Str) -> Text {
+  "The {section.name} refuse: {reason}. Nobody's speech has changed.\n"
 }
 
 fn Session.obey(edit self, edit phrase: Phrase) -> Text {
@@ -138,7 +149,7 @@ fn read_last_names(edit phrase: Phrase, otherwise: Audience) -> Audience {
 }
 
 fn conduct(edit choir: Choir, sections: [Section], change: Change) -> Text {
-  // A direction is taken unless it's too narrow, is idle or would silence a word, and it's taken as
+  // A direction is taken unless it's too narrow, is idle or would harm a word, and it's taken as
   // it was given.
   claim succeeds
     == (not change.matches_only_one_sound()

@@ -36,6 +36,10 @@ test "the song has undergone its section's changes in order" (moves: Moves, sect
   line = recite(choir, section).lines()[0].replace(",", "")
   expect line.trim() == expected.join(" ")
   expect Meaning.all.all(meaning => not sung_form(choir, section, meaning).is_empty())
+
+  // It sounds like some everyday word, so the limit on growth holds for the song too.
+  spoken = choir.dialect(section).words.map(word => word.form)
+  expect Meaning.all.all(meaning => spoken.has(sung_form(choir, section, meaning)))
 }
 
 test "every verse and note of the printed song agrees with the model" (

@@ -12,7 +12,7 @@ pub fn meaning_of(wording: Str) -> Change {
   (subject, new_sound) = before_between.cut_text(" into ")
 
   action: Action = match (verb, new_sound) {
-    ("turn", some(letter)) => :turn_into(sound(letter))
+    ("turn", some(letters)) => :turn_into(letters.split('+').map(letter => sound(letter)))
     ("drop", none) => :drop
     (_, none) => :shift(Verb.from_name(verb) else panic("not a verb"))
     else => panic("only \"turn\" takes \"into\"")
