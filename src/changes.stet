@@ -35,7 +35,7 @@ pub fn Verb.shift(self, sound: Sound) -> Sound { shifts[Int(self)][Int(sound)] }
 
 pub type Sounds = Form where it.size > 0
 
-pub type Action = shift(Verb) | turn_into(Sounds) | drop
+pub type Action = shift(Verb) | turn_into(Sounds) | drop | swap
 
 // Adds what the sounds of one match become.
 fn Action.add_outcome(self, edit changed: Form, matched: [Sound]) {
@@ -45,6 +45,7 @@ fn Action.add_outcome(self, edit changed: Form, matched: [Sound]) {
     :shift(verb) => changed.extend(matched.map(sound => verb.shift(sound)))
     :turn_into(sounds) => changed.extend(sounds)
     :drop => {}
+    :swap => changed.extend(matched.reversed())
   }
 }
 
@@ -55,6 +56,9 @@ fn Action.can_alter(self, run: Run) -> Bool {
     :turn_into(sounds) => run.size != sounds.size
       or any at, pattern in run { pattern.has_any(sound => sound != sounds[at]) }
     :drop => true
+    :swap => any at in 0..run.size / 2 {
+      run[at].has_any(sound => run[run.size - 1 - at].has_any(other => other != sound))
+    }
   }
 }
 
@@ -291,6 +295,7 @@ spec fn outcome(action: Action, matched: [Sound]) -> [Sound] {
     :shift(verb) => matched.map(sound => verb.shift(sound))
     :turn_into(sounds) => sounds
     :drop => []
+    :swap => matched.reversed()
   }
 }
 

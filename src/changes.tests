@@ -61,6 +61,8 @@ test directed {
   "drop stressed a+i", "taiai"                       => "tai"
   "drop unstressed a+i", "taitai"                    => "tait"
   "voice s+voiceless stop", "askas"                  => "azgas"
+  "swap vowel+consonant", "atikta"                   => "takita"
+  "swap vowel+vowel", "aiu"                          => "iau"
   "raise a+e", "aea"                                 => "eia"
 }
 
@@ -105,6 +107,10 @@ test "stress and the edges of the word rule out some places" {
 }
 
 expect not Change { action: :shift(:raise), targets: [[:classes([:stop])]] }.can_alter()
+expect not direction("swap t+t and a+low vowel").can_alter()
+expect direction("swap stop+stop").can_alter()
+expect not direction("turn low vowel+i into a+i").can_alter()
+expect direction("turn a and a+i into a+i before i").can_alter()
 expect Change { action: :shift(:voice), targets: [[:classes([:stop])]] }.can_alter()
 
 test "a change agrees with a plain model" (drawn: Drawn, form: Form) {

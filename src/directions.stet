@@ -6,9 +6,9 @@ import ./sounds { Class, Sound }
 
 // Reads the rest of the phrase as a direction. Returns none if it doesn't begin with a verb.
 pub fn read_direction(edit phrase: Phrase) -> Change? {
-  verb = Verb.from_name(phrase.peek())
-  is_drop = phrase.peek() is "drop" | "delete"
-  if verb is none and not is_drop and phrase.peek() is not "turn" | "change" { return none }
+  verb = copy phrase.peek()
+  shift = Verb.from_name(verb)
+  if shift is none and verb is not "drop" | "delete" | "turn" | "change" | "swap" { return none }
   phrase.advance()
   phrase.split_at_plus()
 
@@ -26,6 +26,10 @@ pub fn read_direction(edit phrase: Phrase) -> Change? {
   }
 
   targets = read_list(edit phrase, ["and", "or", ","])
+  if verb == "swap" and targets.any(run => run.size != 2) {
+    fail Unclear { message: "A swap takes a run of two, as in \"swap s+k\"." }
+  }
+
   if stress is some(kind) and targets.first_where(run => not run[0].has_vowel()) is some(target) {
     fail Unclear {
       message: "The choir has no such sound as \"{kind.name} {noun(target)}\". Only a vowel is "
@@ -33,9 +37,11 @@ pub fn read_direction(edit phrase: Phrase) -> Change? {
     }
   }
 
-  action: Action = match verb {
-    some(shift) => :shift(shift)
-    none => if is_drop { :drop } else { :turn_into(read_replacement(edit phrase)) }
+  action: Action = match (shift, verb) {
+    (some(known), _) => :shift(known)
+    (none, "drop" | "delete") => :drop
+    (none, "swap") => :swap
+    else => :turn_into(read_replacement(edit phrase))
   }
 
   var change = Change { action, targets, stress, left, right }
@@ -242,6 +248,7 @@ pub fn describe(change: Change) -> Text {
     :shift(verb) => "{verb.name} {targets}"
     :turn_into(sounds) => "turn {targets} into {joined(sounds)}"
     :drop => "drop {targets}"
+    :swap => "swap {targets}"
   }
 
   command + describe_sides(change.left, change.right)

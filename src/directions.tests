@@ -101,6 +101,11 @@ test "a run that isn't clear is refused with the reason" {
     == "The choir has no such sound as \"unstressed k+a\". Only a vowel is stressed or unstressed."
 }
 
+test "a swap is refused unless every item is a run of two" {
+  line = each("swap s", "swap s and k", "swap s with k", "swap s+k and s+t+r", "swap stop, s+k")
+  expect heard(line) == "A swap takes a run of two, as in \"swap s+k\"."
+}
+
 // A word of a list, and the letters that it stands for.
 table Term | word: Str | letters: Str | is_plural: Bool {
   a        | "a"       | "a"          | false
@@ -207,11 +212,11 @@ test "a noun is shared in every list, whatever the joiners and articles" {
 }
 
 fn expect_read_back(change: Change) {
-  if model.names_real_sounds(change) {
+  if model.misworded(change) is some(refusal) {
+    expect heard(describe(change)).starts_with(refusal)
+  } else {
     expect read(describe(change)) == spelled_out(change)
     expect letters_named(read(describe(change))) == letters_named(change)
-  } else {
-    expect heard(describe(change)).starts_with("The choir has no such sound")
   }
 }
 
@@ -245,7 +250,7 @@ fn few_sides() -> List<Side> {
 }
 
 test "every shape of direction is printed as it's meant, and read as it's printed" {
-  action = each(Action.drop, :shift(:front), :turn_into([:a]))
+  action = each(Action.drop, :shift(:front), :turn_into([:a]), :swap)
   stress: Stress? = each(none, :stressed, :unstressed)
   for targets in few_lists {
     for left in few_sides() {

@@ -57,7 +57,7 @@ pub type DenseRun = List<Near> where 1 <= it.size <= 3
 pub type DenseTargets = List<DenseRun> where 1 <= it.size <= 3
 pub type DenseSide = edge | one(DenseRun, Bool) | two(DenseRun, DenseRun)
 pub type DenseSounds = List<Letter> where 1 <= it.size <= 3
-pub type DenseAction = raise | voice | turn_into(DenseSounds) | drop
+pub type DenseAction = raise | voice | turn_into(DenseSounds) | drop | swap
 
 pub fn form_of(letters: [Letter]) -> Form { letters.map(letter => letter.sound) }
 
@@ -84,8 +84,10 @@ pub fn Dense.change(self) -> Change {
     :voice => :shift(:voice)
     :turn_into(letters) => :turn_into(form_of(letters))
     :drop => :drop
+    :swap => :swap
   }
 
-  targets = @targets.map(run => run_of(run))
+  // A swap is read only with runs of two, so each run is cut or repeated to that size.
+  targets = @targets.map(run => run_of(if @action == :swap { (run + run)[..2] } else { run }))
   Change { action, targets, stress: @stress, left: side_of(@left), right: side_of(@right) }
 }

@@ -127,8 +127,8 @@ fn Game.reseed(edit self, seed: Int) {
 
 fn Game.direct(edit self, line: Str, given: Direction) {
   reply = @ask(line)
-  if not model.names_real_sounds(given.change) {
-    expect reply.starts_with("The choir has no such sound")
+  if model.misworded(given.change) is some(refusal) {
+    expect reply.starts_with(refusal)
     return
   }
 
@@ -290,7 +290,7 @@ test "a direction reaches any choice of sections, however they're called" {
 }
 
 test "whatever its verb, a direction is refused just when its place is too narrow" {
-  action = each(Action.drop, :turn_into([:o]), :shift(:raise), :shift(:devoice))
+  action = each(Action.drop, :turn_into([:o]), :shift(:raise), :shift(:devoice), :swap)
   stress: Stress? = each(none, :stressed, :unstressed)
   neighbors: List<List<Pattern>> = [[], [:sound(:a)], [:sound(:t)]]
   sides = neighbors.flat_map(patterns => [false, true].map(or_edge => Side {

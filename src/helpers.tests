@@ -28,6 +28,7 @@ pub table Common | line: Str {
   fuse           | "turn every vowel+nasal and a+u into o"
   umlaut         | "front every back vowel before a consonant+i"
   lengthen       | "turn every vowel into a+i+a+u"
+  metathesis     | "swap every vowel+liquid and s+k"
 }
 
 // Each of the four bits stands for a section, so this draws one, two, three or all of them.

@@ -35,6 +35,7 @@ fn conditions_hold(change: Change, before: [Text], after: [Text]) -> Bool {
 fn replacement(change: Change, letters: [Text]) -> Text {
   match change.action {
     :drop => ""
+    :swap => letters.reversed().join("")
     :turn_into(sounds) => sounds.map(sound => sound.letter).join("")
     :shift(verb) => letters.map(letter => "{phonetics.shifted(verb.name, letter)}").join("")
   }
@@ -136,9 +137,19 @@ pub fn matches_only_one_sound(change: Change) -> Bool {
     and words.all(word => word.char_count() == 1 or changed(probe, word) == word)
 }
 
+// How the refusal begins, if the change's wording isn't even read.
+pub fn misworded(change: Change) -> Text? {
+  if change.targets.any(run => sample(run) is none) { return "The choir has no such sound" }
+  if change.action == :swap and change.targets.any(run => run.size != 2) {
+    return "A swap takes a run of two, as in \"swap s+k\"."
+  }
+
+  if names_real_sounds(change) { none } else { "The choir has no such sound" }
+}
+
 // False if the change names a kind of sound that the choir doesn't have, such as a voiceless vowel.
 // Each target has to be one that some word could lose, with the stress that the change asks for.
-pub fn names_real_sounds(change: Change) -> Bool {
+fn names_real_sounds(change: Change) -> Bool {
   (change.left.runs + change.right.runs).all(run => sample(run) is not none)
     and change.targets.all(target => {
       could_alter(Change { action: :drop, targets: [target], stress: change.stress })

@@ -179,3 +179,64 @@ test "the leftmost match wins, and then the longest" {
 
     """
 }
+
+test "neighbors swap, and a verb acts on each sound of a run" {
+  lines: List<Str> = [
+    "altos: swap final vowel+liquid",
+    "altos, basses: swap s+k and k+t",
+    "voice s+voiceless stop and k+s",
+    "altos: history ash",
+    "tenors: history ash",
+    "score",
+  ]
+  expect replies(lines) == """
+    Year 50. You teach the altos to swap every vowel+liquid at the end.
+    It alters 4 words:
+      tree  gor > gro  honey  mel > mle  sea  mor > mro  cold  hil > hli
+    Overheard: "You're eating bread and honey."
+      the old say    ne pano mel namut
+      the young say  ne pano mle namut
+    The choir speaks 2 dialects: sopranos+tenors+basses, altos.
+
+    Year 100. You teach the altos and basses to swap every s+k and k+t.
+    It alters 3 words:
+      star  eski > eksi  ash  aska > aksa  see  ikte > itke
+    Overheard: "We can see the moon and the stars."
+      the old say    mi sena eski ikte
+      the young say  mi sena eksi itke
+    The choir speaks 3 dialects: sopranos+tenors, altos, basses.
+
+    Year 150. You teach the whole choir to voice every s+voiceless stop and k+s.
+
+    Among the sopranos and tenors:
+    It alters 2 words:
+      star  eski > ezgi  ash  aska > azga
+    Overheard: "The old dog sleeps in the fire's ashes."
+      the old say    gan huro dela aska nanuk
+      the young say  gan huro dela azga nanuk
+
+    Among the altos and basses:
+    It alters 2 words:
+      star  eksi > egzi  ash  aksa > agza
+    Overheard: "The old dog sleeps in the fire's ashes."
+      the old say    gan huro dela aksa nanuk
+      the young say  gan huro dela agza nanuk
+
+    Edda recounts it for the altos:
+      year 0    aska  the founders' word for "ash"
+      year 100  aksa  swap every s+k and k+t
+      year 150  agza  voice every s+voiceless stop and k+s
+      Today we say agza, "ash".
+
+    Ivo recounts it for the tenors:
+      year 0    aska  the founders' word for "ash"
+      year 150  azga  voice every s+voiceless stop and k+s
+      Today we say azga, "ash".
+
+    # The score: 3 directions so far.
+    altos: swap every vowel+liquid at the end  # year 50
+    altos and basses: swap every s+k and k+t  # year 100
+    whole choir: voice every s+voiceless stop and k+s  # year 150
+
+    """
+}

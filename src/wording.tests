@@ -14,6 +14,7 @@ pub fn meaning_of(wording: Str) -> Change {
   action: Action = match (verb, new_sound) {
     ("turn", some(letters)) => :turn_into(letters.split('+').map(letter => sound(letter)))
     ("drop", none) => :drop
+    ("swap", none) => :swap
     (_, none) => :shift(Verb.from_name(verb) else panic("not a verb"))
     else => panic("only \"turn\" takes \"into\"")
   }
