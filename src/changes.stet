@@ -35,15 +35,15 @@ pub fn Verb.shift(self, sound: Sound) -> Sound { shifts[Int(self)][Int(sound)] }
 
 pub type Sounds = Form where it.size > 0
 
-pub type Action = shift(Verb) | turn_into(Sounds) | drop | swap
+pub type Action = shift(Verb) | turn_into(Sounds) | drop | swap | insert(Sounds)
 
-// Adds what the sounds of one match become.
+// Adds what the sounds of one match become. An insertion matches a gap, which has none.
 fn Action.add_outcome(self, edit changed: Form, matched: [Sound]) {
   claim changed == old changed + outcome(self, matched)
 
   match self {
     :shift(verb) => changed.extend(matched.map(sound => verb.shift(sound)))
-    :turn_into(sounds) => changed.extend(sounds)
+    :turn_into(sounds) | :insert(sounds) => changed.extend(sounds)
     :drop => {}
     :swap => changed.extend(matched.reversed())
   }
@@ -55,7 +55,7 @@ fn Action.can_alter(self, run: Run) -> Bool {
     :shift(verb) => run.any(pattern => pattern.has_any(sound => verb.shift(sound) != sound))
     :turn_into(sounds) => run.size != sounds.size
       or any at, pattern in run { pattern.has_any(sound => sound != sounds[at]) }
-    :drop => true
+    :drop | :insert(_) => true
     :swap => any at in 0..run.size / 2 {
       run[at].has_any(sound => run[run.size - 1 - at].has_any(other => other != sound))
     }
@@ -129,15 +129,18 @@ fn stress_at(form: [Sound], at: Size) -> Stress? {
   if form[..at].any(sound => Class.vowel.has(sound)) { :unstressed } else { :stressed }
 }
 
-pub type Targets = List<Run> where it.size > 0
-
 pub data Change {
   action: Action,
-  targets: Targets,
+  targets: List<Run> = [],
   stress: Stress? = none,
   left: Side = Side {},
   right: Side = Side {},
 }
+  where if action is :insert(_) {
+    targets.is_empty() and stress is none
+  } else {
+    not targets.is_empty()
+  }
 
 // The size of the longest match that starts here, or 0 if none does. No target is longer than
 // `limit`. It goes size by size, so that the conditions aren't judged again for each target.
@@ -160,6 +163,26 @@ fn Change.match_size(self, form: [Sound], at: Size, limit: Size) -> Size {
 // Every place is judged by the word as it was, so a change never feeds on its own results.
 pub fn Change.apply(self, form: [Sound]) -> Form {
   claim result == after_change(self, form)
+
+  if @action is :insert(_) { @fill_gaps(form) } else { @replace_matches(form) }
+}
+
+fn Change.fill_gaps(self, form: [Sound]) -> Form {
+  claim result == filled_before(self, form, form.size + 1)
+
+  var changed = List<Sound>()
+  for gap in 0..form.size + 1 {
+    if gap > 0 { changed.push(form[gap - 1]) }
+    if not form.is_empty() and @left.allows_before(form, gap) and @right.allows_after(form, gap) {
+      @action.add_outcome(edit changed, [])
+    }
+  }
+
+  changed
+}
+
+fn Change.replace_matches(self, form: [Sound]) -> Form {
+  claim result == changed_from(self, form, 0)
 
   var limit: Size = 0
   for run in @targets { limit = max(limit, run.size) }
@@ -185,7 +208,11 @@ pub fn Change.apply(self, form: [Sound]) -> Form {
 pub fn Change.can_alter(self) -> Bool {
   (@can_be_first() or @can_follow())
     and (@can_be_last() or @can_precede())
-    and @targets.any(run => @can_reach(run) and @action.can_alter(run))
+    and if @action is :insert(_) {
+      @can_follow() or @can_precede()  // Every gap has a sound beside it.
+    } else {
+      @targets.any(run => @can_reach(run) and @action.can_alter(run))
+    }
 }
 
 // Says whether it could match a word of one sound and no longer word, whatever its action.
@@ -293,7 +320,7 @@ spec fn longest_match(change: Change, form: [Sound], at: Int, most: Int) -> Int 
 spec fn outcome(action: Action, matched: [Sound]) -> [Sound] {
   match action {
     :shift(verb) => matched.map(sound => verb.shift(sound))
-    :turn_into(sounds) => sounds
+    :turn_into(sounds) | :insert(sounds) => sounds
     :drop => []
     :swap => matched.reversed()
   }
@@ -309,4 +336,19 @@ spec fn changed_from(change: Change, form: [Sound], at: Int) -> [Sound] {
   outcome(change.action, form[at..at + size]) + changed_from(change, form, at + size)
 }
 
-pub spec fn after_change(change: Change, form: [Sound]) -> [Sound] { changed_from(change, form, 0) }
+// The word as far as its first `count` gaps, with what's inserted there. Gap 0 is at its start.
+spec fn filled_before(change: Change, form: [Sound], count: Int) -> [Sound] {
+  if count <= 0 or count > form.size + 1 or form.size == 0 { return [] }
+  gap = count - 1
+  earlier = if gap == 0 { [] } else { filled_before(change, form, gap) + [form[gap - 1]] }
+  is_wanted = fits_left(change.left, form, gap) and fits_right(change.right, form, gap)
+  if is_wanted { earlier + outcome(change.action, []) } else { earlier }
+}
+
+pub spec fn after_change(change: Change, form: [Sound]) -> [Sound] {
+  if change.action is :insert(_) {
+    filled_before(change, form, form.size + 1)
+  } else {
+    changed_from(change, form, 0)
+  }
+}

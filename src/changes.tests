@@ -63,6 +63,12 @@ test directed {
   "voice s+voiceless stop", "askas"                  => "azgas"
   "swap vowel+consonant", "atikta"                   => "takita"
   "swap vowel+vowel", "aiu"                          => "iau"
+  // Each gap is filled once, and the new sounds make no new gaps.
+  "insert a after a", "taa"                          => "taaaa"
+  "insert t between consonants", "stk"               => "stttk"
+  "insert e at the start before s+stop", "stast"     => "estast"
+  "insert h+i after t or at the start", "tat"        => "hithiathi"
+  "insert o before t or at the end", "tat"           => "otaoto"
   "raise a+e", "aea"                                 => "eia"
 }
 
@@ -108,6 +114,8 @@ test "stress and the edges of the word rule out some places" {
 
 expect not Change { action: :shift(:raise), targets: [[:classes([:stop])]] }.can_alter()
 expect not direction("swap t+t and a+low vowel").can_alter()
+expect not direction("insert e at the start and at the end").can_alter()
+expect not model.matches_only_one_sound(direction("insert r at the start before a voiced"))
 expect direction("swap stop+stop").can_alter()
 expect not direction("turn low vowel+i into a+i").can_alter()
 expect direction("turn a and a+i into a+i before i").can_alter()

@@ -8,9 +8,13 @@ import ./sounds { Class, Sound }
 pub fn read_direction(edit phrase: Phrase) -> Change? {
   verb = copy phrase.peek()
   shift = Verb.from_name(verb)
-  if shift is none and verb is not "drop" | "delete" | "turn" | "change" | "swap" { return none }
+  if shift is none and verb is not "drop" | "delete" | "turn" | "change" | "swap" | "insert" {
+    return none
+  }
+
   phrase.advance()
   phrase.split_at_plus()
+  if verb == "insert" { return read_insertion(edit phrase) }
 
   skip_article(edit phrase)
   var stress: Stress? = none, left = Side {}, right = Side {}
@@ -46,6 +50,16 @@ pub fn read_direction(edit phrase: Phrase) -> Change? {
 
   var change = Change { action, targets, stress, left, right }
   while not phrase.is_finished() { read_condition(edit phrase, edit change) }
+  change
+}
+
+fn read_insertion(edit phrase: Phrase) -> Change {
+  var change = Change { action: :insert(read_sounds(edit phrase, "a sound to insert")) }
+  while not phrase.is_finished() { read_condition(edit phrase, edit change) }
+  if change.left.is_free() and change.right.is_free() {
+    fail Unclear { message: "Say where, as in \"insert e at the start\"." }
+  }
+
   change
 }
 
@@ -249,6 +263,7 @@ pub fn describe(change: Change) -> Text {
     :turn_into(sounds) => "turn {targets} into {joined(sounds)}"
     :drop => "drop {targets}"
     :swap => "swap {targets}"
+    :insert(sounds) => "insert {joined(sounds)}"
   }
 
   command + describe_sides(change.left, change.right)

@@ -106,6 +106,16 @@ test "a swap is refused unless every item is a run of two" {
   expect heard(line) == "A swap takes a run of two, as in \"swap s+k\"."
 }
 
+test "an insertion names its sounds, and then says where" {
+  expect heard("insert a b between m and r") == "insert b between m and r"
+  expect heard("insert a before s + stop, at the start") == "insert a at the start before s+stop"
+  expect heard("insert a + y after a vowel+stop") == "insert a+y after a vowel+stop"
+  expect heard(each("insert e", "insert e everywhere"))
+    == "Say where, as in \"insert e at the start\"."
+  expect heard("insert vowels at the end") == "Expected a sound to insert, but found \"vowels\"."
+  expect heard("insert") == "Expected a sound to insert, but the line ended."
+}
+
 // A word of a list, and the letters that it stands for.
 table Term | word: Str | letters: Str | is_plural: Bool {
   a        | "a"       | "a"          | false
@@ -259,6 +269,17 @@ test "every shape of direction is printed as it's meant, and read as it's printe
         expect meaning_of(describe(change)) == spelled_out(change)
         expect_read_back(change)
       }
+    }
+  }
+}
+
+test "every shape of insertion is printed as it's meant, and read as it's printed" {
+  action = Action.insert(each([:a], [:a, :k], [:k, :a]))
+  for left in few_sides() {
+    for right in few_sides() {
+      change = Change { action, left, right }
+      expect meaning_of(describe(change)) == spelled_out(change)
+      expect_read_back(change)
     }
   }
 }

@@ -28,13 +28,10 @@ pub type Patterns = List<Pattern> where it.size > 0
 pub fn alone(patterns: [Pattern]) -> List<Run> { patterns.map(pattern => [pattern]) }
 
 fn Singles.change(self) -> Change {
-  Change {
-    action: @action,
-    targets: alone(@targets),
-    stress: @stress,
-    left: Side { runs: alone(@left.0), or_edge: @left.1 },
-    right: Side { runs: alone(@right.0), or_edge: @right.1 },
-  }
+  left = Side { runs: alone(@left.0), or_edge: @left.1 }
+  right = Side { runs: alone(@right.0), or_edge: @right.1 }
+  if @action is :insert(_) { return Change { action: @action, left, right } }
+  Change { action: @action, targets: alone(@targets), stress: @stress, left, right }
 }
 
 // A change with a few short runs of a few sounds, so that its matches often meet and overlap.
@@ -57,7 +54,7 @@ pub type DenseRun = List<Near> where 1 <= it.size <= 3
 pub type DenseTargets = List<DenseRun> where 1 <= it.size <= 3
 pub type DenseSide = edge | one(DenseRun, Bool) | two(DenseRun, DenseRun)
 pub type DenseSounds = List<Letter> where 1 <= it.size <= 3
-pub type DenseAction = raise | voice | turn_into(DenseSounds) | drop | swap
+pub type DenseAction = raise | voice | turn_into(DenseSounds) | drop | swap | insert(DenseSounds)
 
 pub fn form_of(letters: [Letter]) -> Form { letters.map(letter => letter.sound) }
 
@@ -79,15 +76,18 @@ fn side_of(side: DenseSide?) -> Side {
 }
 
 pub fn Dense.change(self) -> Change {
+  left = side_of(@left)
+  right = side_of(@right)
   action: Action = match @action {
     :raise => :shift(:raise)
     :voice => :shift(:voice)
     :turn_into(letters) => :turn_into(form_of(letters))
     :drop => :drop
     :swap => :swap
+    :insert(letters) => return Change { action: :insert(form_of(letters)), left, right }
   }
 
   // A swap is read only with runs of two, so each run is cut or repeated to that size.
   targets = @targets.map(run => run_of(if @action == :swap { (run + run)[..2] } else { run }))
-  Change { action, targets, stress: @stress, left: side_of(@left), right: side_of(@right) }
+  Change { action, targets, stress: @stress, left, right }
 }

@@ -29,6 +29,8 @@ pub table Common | line: Str {
   umlaut         | "front every back vowel before a consonant+i"
   lengthen       | "turn every vowel into a+i+a+u"
   metathesis     | "swap every vowel+liquid and s+k"
+  epenthesis     | "insert ə between consonants"
+  prothesis      | "insert h at the start before a vowel"
 }
 
 // Each of the four bits stands for a section, so this draws one, two, three or all of them.

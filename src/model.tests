@@ -36,14 +36,20 @@ fn replacement(change: Change, letters: [Text]) -> Text {
   match change.action {
     :drop => ""
     :swap => letters.reversed().join("")
-    :turn_into(sounds) => sounds.map(sound => sound.letter).join("")
+    :turn_into(sounds) | :insert(sounds) => sounds.map(sound => sound.letter).join("")
     :shift(verb) => letters.map(letter => "{phonetics.shifted(verb.name, letter)}").join("")
   }
 }
 
-// Where each match starts and ends, even those that overlap.
+// Where each match starts and ends, even those that overlap. A gap starts and ends at once.
 fn matches(change: Change, letters: [Text]) -> List<(Int, Int)> {
   var found = List<(Int, Int)>(), vowels_seen = 0
+  if change.action is :insert(_) and not letters.is_empty() {
+    for gap in 0..=letters.size {
+      if conditions_hold(change, letters[..gap], letters[gap..]) { found.push((gap, gap)) }
+    }
+  }
+
   for start, letter in letters {
     if is_vowel(letter) { vowels_seen += 1 }
     stress_fits = match change.stress {
@@ -116,10 +122,15 @@ fn trial_words(change: Change) -> Set<Text> {
   }
 
   if change.right.runs.filter_map(run => sample(run)).first() is some(right) {
-    ends.push(right.join(""))
+    ends.extend([right.join(""), "{right.join("")}t"])
   }
 
-  middles = Set.of(change.targets.flat_map(run => samples(run))).keys()
+  middles: List<Text> = if change.action is :insert(_) {
+    [""]
+  } else {
+    Set.of(change.targets.flat_map(run => samples(run))).keys()
+  }
+
   Set.of(
     middles.flat_map(middle => starts.flat_map(start => ends.map(end => start + middle + end)))
   )
@@ -131,7 +142,7 @@ pub fn could_alter(change: Change) -> Bool {
 
 // Any match shows once its sounds are dropped, whatever the change's own verb would make of them.
 pub fn matches_only_one_sound(change: Change) -> Bool {
-  probe = Change { ..change, action: :drop }
+  probe = if change.action is :insert(_) { change } else { Change { ..change, action: :drop } }
   words = trial_words(change)
   words.any(word => word.char_count() == 1 and changed(probe, word) != word)
     and words.all(word => word.char_count() == 1 or changed(probe, word) == word)
@@ -142,6 +153,10 @@ pub fn misworded(change: Change) -> Text? {
   if change.targets.any(run => sample(run) is none) { return "The choir has no such sound" }
   if change.action == :swap and change.targets.any(run => run.size != 2) {
     return "A swap takes a run of two, as in \"swap s+k\"."
+  }
+
+  if change.action is :insert(_) and change.left == Side {} and change.right == Side {} {
+    return "Say where, as in \"insert e at the start\"."
   }
 
   if names_real_sounds(change) { none } else { "The choir has no such sound" }

@@ -240,3 +240,111 @@ test "neighbors swap, and a verb acts on each sound of a run" {
 
     """
 }
+
+test "sounds are inserted, and may make words collide" {
+  lines: List<Str> = [
+    "drop initial e",
+    "insert i at the start before s+stop",
+    "insert uh between consonants",
+    "insert a after r at the end",
+    "insert h at the start before u",
+    "history star",
+    "history wolf",
+    "score",
+  ]
+  expect replies(lines) == """
+    Year 50. You teach the whole choir to drop every e at the start.
+    It alters 1 word:
+      star  eski > ski
+    Overheard: "We can see the moon and the stars."
+      the old say    mi sena eski ikte
+      the young say  mi sena ski ikte
+
+    Year 100. You teach the whole choir to insert i at the start before s+stop.
+    It alters 1 word:
+      star  ski > iski
+    Overheard: "We can see the moon and the stars."
+      the old say    mi sena ski ikte
+      the young say  mi sena iski ikte
+
+    Year 150. You teach the whole choir to insert ə between consonants.
+    It alters 4 words:
+      star  iski > isəki  ash  aska > asəka  river  rinda > rinəda
+      see   ikte > ikəte
+    Overheard: "We can see the moon and the stars."
+      the old say    mi sena iski ikte
+      the young say  mi sena isəki ikəte
+
+    Year 200. You teach the whole choir to insert a after r at the end.
+    It alters 2 words:
+      tree  gor > gora  sea  mor > mora
+    Overheard: "A little bird sings in the tree."
+      the old say    ti pit gor yasi
+      the young say  ti pit gora yasi
+
+    Year 250. You teach the whole choir to insert h at the start before u.
+    It alters 1 word:
+      wolf  uro > huro
+    Ivo complains: "They said to let the dog in. We used to have sheep!"
+      Both dog and wolf are huro, so they coin gorahuro, "tree-wolf".
+    Overheard: "A wolf is stealing Father's fish!"
+      the old say    uro aba lipo dumi
+      the young say  gorahuro aba lipo dumi
+
+    Ivo recounts it for the whole choir:
+      year 0    eski   the founders' word for "star"
+      year 50   ski    drop every e at the start
+      year 100  iski   insert i at the start before s+stop
+      year 150  isəki  insert ə between consonants
+      Today we say isəki, "star".
+
+    Ivo recounts it for the whole choir:
+      year 0    uro       the founders' word for "wolf"
+      year 250  huro      insert h at the start before u
+      year 250  gorahuro  put gora ("tree") in front, to tell it from "dog"
+      Today we say gorahuro, "tree-wolf".
+
+    # The score: 5 directions so far.
+    whole choir: drop every e at the start  # year 50
+    whole choir: insert i at the start before s+stop  # year 100
+    whole choir: insert ə between consonants  # year 150
+    whole choir: insert a after r at the end  # year 200
+    whole choir: insert h at the start before u  # year 250
+
+    """
+}
+
+test "a word may grow to 40 sounds, and no further" {
+  lines: List<Str> = [
+    "basses: turn f+a+u into oe+oe+oe+oe+oe at the start at the end",
+    "turn ö into ö+ö+ö+ö+ö+ö+ö+ö+ö",
+    "basses: turn ö into ö+ö+ö+ö+ö+ö+ö+ö",
+    "insert h after a vowel at the end",
+    "score",
+  ]
+  expect replies(lines) == """
+    Year 50. You teach the basses to turn every f+a+u into ö+ö+ö+ö+ö at the start at the end.
+    It alters 1 word:
+      wind  fau > ööööö
+    Overheard: "You hear the hill wind in the reeds."
+      the old say    ne kum fau suli kelu
+      the young say  ne kum ööööö suli kelu
+    The choir speaks 2 dialects: sopranos+altos+tenors, basses.
+
+    The basses refuse: ööööö, "wind", would grow past 40 sounds. Nobody's speech has changed.
+
+    Year 100. You teach the basses to turn every ö into ö+ö+ö+ö+ö+ö+ö+ö.
+    It alters 1 word:
+      wind  ööööö > öööööööööööööööööööööööööööööööööööööööö
+    Overheard: "You hear the hill wind in the reeds."
+      the old say    ne kum ööööö suli kelu
+      the young say  ne kum öööööööööööööööööööööööööööööööööööööööö suli kelu
+
+    The basses refuse: öööööööööööööööööööööööööööööööööööööööö, "wind", would grow past 40 sounds. Nobody's speech has changed.
+
+    # The score: 2 directions so far.
+    basses: turn every f+a+u into ö+ö+ö+ö+ö at the start at the end  # year 50
+    basses: turn every ö into ö+ö+ö+ö+ö+ö+ö+ö  # year 100
+
+    """
+}

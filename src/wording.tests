@@ -5,25 +5,11 @@ import ./changes { Action, Change, Pattern, Run, Side, Stress, Verb }
 import ./sounds { Class, Sound }
 
 pub fn meaning_of(wording: Str) -> Change {
-  (verb, some(rest)) = wording.cut_text(" every ") else panic("no \"every\"")
-  (before_right, right) = cut_side(rest, " before ", " at the end")
+  (before_right, right) = cut_side(wording, " before ", " at the end")
   (before_left, left) = cut_side(before_right, " after ", " at the start")
-  (before_between, between) = before_left.cut_text(" between ")
-  (subject, new_sound) = before_between.cut_text(" into ")
+  (command, between) = before_left.cut_text(" between ")
 
-  action: Action = match (verb, new_sound) {
-    ("turn", some(letters)) => :turn_into(letters.split('+').map(letter => sound(letter)))
-    ("drop", none) => :drop
-    ("swap", none) => :swap
-    (_, none) => :shift(Verb.from_name(verb) else panic("not a verb"))
-    else => panic("only \"turn\" takes \"into\"")
-  }
-
-  stress = Stress.from_name(subject.cut(' ').0)
-  nouns = if stress is none { subject } else { subject.cut(' ').1 else panic("no sounds") }
-  targets = nouns.split_text(" and ").map(noun => run(noun))
-
-  neighbors = between else return Change { action, targets, stress, left, right }
+  neighbors = between else return Change { ..unconditioned(command), left, right }
   if left != Side {} or right != Side {} { panic("\"between\" names both sides") }
   (first, second) = match neighbors.cut_text(" and ") {
     (one, some(other)) => (alternatives(one), alternatives(other))
@@ -33,7 +19,28 @@ pub fn meaning_of(wording: Str) -> Change {
     }
   }
 
-  Change { action, targets, stress, left: Side { runs: first }, right: Side { runs: second } }
+  Change { ..unconditioned(command), left: Side { runs: first }, right: Side { runs: second } }
+}
+
+fn unconditioned(command: Str) -> Change {
+  if command.strip_prefix("insert ") is some(letters) {
+    return Change { action: :insert(sounds(letters)) }
+  }
+
+  (verb, some(rest)) = command.cut_text(" every ") else panic("no \"every\"")
+  (subject, new_sounds) = rest.cut_text(" into ")
+
+  action: Action = match (verb, new_sounds) {
+    ("turn", some(letters)) => :turn_into(sounds(letters))
+    ("drop", none) => :drop
+    ("swap", none) => :swap
+    (_, none) => :shift(Verb.from_name(verb) else panic("not a verb"))
+    else => panic("only \"turn\" takes \"into\"")
+  }
+
+  stress = Stress.from_name(subject.cut(' ').0)
+  nouns = if stress is none { subject } else { subject.cut(' ').1 else panic("no sounds") }
+  Change { action, targets: nouns.split_text(" and ").map(noun => run(noun)), stress }
 }
 
 // Takes one side's condition off the end of the text.
@@ -64,6 +71,8 @@ fn run(text: Str) -> Run {
 fn classes(names: Str) -> Pattern {
   :classes(names.words().map(name => Class.from_name(name) else panic("not a class")))
 }
+
+fn sounds(letters: Str) -> List<Sound> { letters.split('+').map(letter => sound(letter)) }
 
 fn sound(letter: Str) -> Sound {
   Sound.all.first_where(one => one.letter == letter) else panic("not a letter")
