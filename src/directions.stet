@@ -1,5 +1,6 @@
 // Sound changes in English, such as "raise every vowel before a nasal": reading them, and writing
 // them so that they can be read again.
+import unicode
 import ./changes { Action, Change, Classes, Pattern, Run, Side, Sounds, Stress, Verb }
 import ./phrases { Phrase, Unclear }
 import ./sounds { Class, Sound }
@@ -73,10 +74,18 @@ fn read_sounds(edit phrase: Phrase, wanted: Str) -> Sounds {
   skip_article(edit phrase)
   var sounds = List<Sound>()
   loop {
-    sounds.push(Sound.named(phrase.peek()) else fail phrase.expected(wanted))
+    sound = Sound.named(phrase.peek()) else fail with_hint(phrase.expected(wanted), phrase.peek())
+    sounds.push(sound)
     phrase.advance()
     if not phrase.accept(["+"]) { return sounds }
   }
+}
+
+// `found` stands where a sound was expected. If it's short, it may be sounds that are run together.
+fn with_hint(refusal: Unclear, found: Str) -> Unclear {
+  is_short_word = 2 <= found.char_count() <= 3 and found.chars.all(char => unicode.is_letter(char))
+  if not is_short_word { return refusal }
+  Unclear { message: "{refusal.message}\nJoin sounds with \"+\", as in a+i." }
 }
 
 fn read_condition(edit phrase: Phrase, edit change: Change) {
@@ -121,7 +130,11 @@ fn read_side(edit phrase: Phrase, edge: Str) -> Side {
   runs = read_list(edit phrase, ["and", "or", ","])
   or_edge = phrase.accept(["or"])
   if or_edge and not (phrase.accept(["at"]) and read_edge(edit phrase) == edge) {
-    fail Unclear { message: "After that \"or\", expected a sound, a class or \"at the {edge}\"." }
+    refusal = Unclear {
+      message: "After that \"or\", expected a sound, a class or \"at the {edge}\".",
+    }
+
+    fail if phrase.previous() == "or" { with_hint(refusal, phrase.peek()) } else { refusal }
   }
 
   Side { runs, or_edge }
@@ -244,7 +257,7 @@ fn read_pattern(edit phrase: Phrase) -> Pattern {
   }
 
   if classes.is_empty() {
-    fail phrase.expected("a sound or a class (\"sounds\" lists them)")
+    fail with_hint(phrase.expected("a sound or a class (\"sounds\" lists them)"), phrase.peek())
   }
 
   if not some_sound_fits(classes) {

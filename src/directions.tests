@@ -101,6 +101,37 @@ test "a run that isn't clear is refused with the reason" {
     == "The choir has no such sound as \"unstressed k+a\". Only a vowel is stressed or unstressed."
 }
 
+const hint: Text = "\nJoin sounds with \"+\", as in a+i."
+
+test "a word of two or three letters gets a hint wherever a sound is expected" {
+  frame = each(
+    "drop _",
+    "swap s+_",
+    "turn k into _",
+    "turn k into t+_",
+    "insert _ at the end",
+    "drop h before _",
+    "drop h after e or _",
+    "drop h between _ and t",
+    "drop h between t and _",
+  )
+  for word in ["ai", "str", "öü", "tšə", "qq"] {
+    expect heard(frame.replace("_", word)).ends_with(hint)
+  }
+
+  for word in ["q", "é", "aiai", "12", "a-i", ","] {
+    expect heard(frame.replace("_", word)).lines().size == 1
+  }
+}
+
+expect heard("turn k into ts") == "Expected one sound to turn it into, but found \"ts\".{hint}"
+expect heard("turn ng into ny") == "turn every ŋ into ñ"
+
+test "there's no hint where no sound is expected" {
+  line = each("drop h if", "turn p as t", "drop h at the top", "drop h before t or at the start if")
+  expect heard(line).lines().size == 1
+}
+
 test "a swap is refused unless every item is a run of two" {
   line = each("swap s", "swap s and k", "swap s with k", "swap s+k and s+t+r", "swap stop, s+k")
   expect heard(line) == "A swap takes a run of two, as in \"swap s+k\"."

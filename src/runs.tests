@@ -348,3 +348,49 @@ test "a word may grow to 40 sounds, and no further" {
 
     """
 }
+
+test "a \"+\" outside a direction is read as it always was" {
+  expect replies(["seed +5"]) == "The founders now speak the vocabulary of seed 5.\n"
+  expect replies(["history a+i"]).starts_with("\"a+i\" is no word of the whole choir.")
+}
+
+test "a line that's refused gets its reason, and stays off the score" {
+  lines: List<Str> = [
+    "turn ai into e",
+    "insert e",
+    "swap s and k",
+    "swap s+k and s+t+r",
+    "drop unstressed k+a",
+    "turn a+i into a+i",
+    "swap t+t",
+    "insert e at the start and at the end",
+    "turn e into i+e at the start and at the end",
+    "drop m+i",
+    "score",
+  ]
+  expect replies(lines) == """
+    Expected a sound or a class ("sounds" lists them), but found "ai".
+    Join sounds with "+", as in a+i.
+
+    Say where, as in "insert e at the start".
+
+    A swap takes a run of two, as in "swap s+k".
+
+    A swap takes a run of two, as in "swap s+k".
+
+    The choir has no such sound as "unstressed k+a". Only a vowel is stressed or unstressed.
+
+    To turn every a+i into a+i could never alter a word. "sounds" shows what each verb does.
+
+    To swap every t+t could never alter a word. "sounds" shows what each verb does.
+
+    To insert e at the start at the end could never alter a word. "sounds" shows what each verb does.
+
+    That would match only a word of one sound. For either end, give two directions.
+
+    The sopranos refuse: nothing would be left of mi, "we". Nobody's speech has changed.
+
+    # The score: 0 directions so far.
+
+    """
+}
