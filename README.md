@@ -36,12 +36,38 @@ A direction is a verb, the sounds to change, and where. Names before it address 
     drop r before a stop or at the end
 
 - `sounds` lists the verbs and the classes of sounds, and how to type letters such as š and ŋ.
-- A change happens at every matching place at once, judged by the word as it was before.
+- A change happens at every matching place at once, judged by the word as it was before. It never
+  changes a sound twice, or feeds on its own results.
 - A word's first vowel is stressed, and the others are unstressed. That goes for compounds too.
 - Name a sound without its class: "drop h", not "drop the consonant h".
 - All the conditions that you name have to hold. Each reply says how the direction was understood.
 - A direction that could match only a word of one sound, as "at the start and at the end" would, is
   refused, even in an old score. For either end, give two directions.
+
+### Runs of sounds
+A run is any number of sounds or classes joined by "+", with or without spaces. It matches those
+sounds side by side, in order, and may be an item of any list. The "+" is always needed, since "an",
+"or" and "ng" already mean something.
+
+| To | Type | Which |
+|-|-|-|
+| fuse | `turn a+u into o` | replaces each whole match |
+| split | `turn k into t+s` | takes a sound or a run of sounds after "into", never a class |
+| drop | `drop final vowel+stop` | removes the whole match |
+| shift | `voice s+voiceless stop` | acts on each sound of the match |
+| swap | `swap vowel+liquid` | reverses each match, and takes only runs of two |
+| insert | `insert b between m and r` | puts a sound or a run of sounds in each gap that fits |
+
+- Matches are taken from left to right and never overlap, so `turn a+a into o` makes aaa into oa.
+  Where several items start at one place, the longest whose conditions hold wins.
+- Conditions, "initial" and "final" look just outside the whole match, and may look at sounds of
+  other matches. A run in a condition stands right next to the match, as in `front back vowels before
+  a consonant+i`. A run may match a whole word.
+- Stress is judged on a run's first sound, which has to be a vowel.
+- The gaps are between two sounds and at each end of the word, and each is filled once. `insert`
+  needs a condition, as in `insert e at the start before s+stop`.
+- If a change would leave some word both longer than it was and longer than 40 sounds, the whole
+  direction is refused. A compound may still pass 40.
 
 ### Sharing a noun
 "labial and velar stops" are two kinds of stop. The describing words are high, mid, low, front, back,
@@ -49,7 +75,8 @@ rounded, labial, dental, palatal, velar, voiced and voiceless. In any list, an i
 of them, in the singular, borrows the last word of the next item, if that item has two or more words
 and some sound fits the result. It never borrows a word that it has. Articles, such as "a" and
 "every", don't count. This works from the right, so "labial, dental or velar stop" is three kinds of
-stop. "a palatal or a front vowel" borrows nothing, since no vowel is palatal.
+stop. "a palatal or a front vowel" borrows nothing, since no vowel is palatal. A run
+neither borrows nor lends.
 
 - Only that one word is shared, and only leftward. Both "labial and velar voiced stops" and "voiced
   labial and velar stops" take in one voiceless stop, so write "voiced" in each item. The two sides

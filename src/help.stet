@@ -1,6 +1,7 @@
 // The pages that explain how to play.
 import ./changes { Verb }
 import ./choir { Section, Singer, years_per_direction }
+import ./dialects { max_sounds }
 import ./layout { indented_table }
 import ./sounds { Class, Sound, pronounce }
 
@@ -29,10 +30,16 @@ pub fn manual() -> Text {
       raise every vowel before a nasal      voice every stop between vowels
       drop unstressed vowels at the end     soften p, t and k after a vowel
       turn s into sh before a front vowel   drop r before a stop or at the end
+      turn a+u into o                       turn k into t+s before a front vowel
+      swap vowel+liquid                     insert e at the start before s+stop
     Verbs:  raise, lower, front, back, round, unround, reduce, voice, devoice,
-            soften, harden, palatalize, nasalize, drop, turn ... into ...
+            soften, harden, palatalize, nasalize, drop, turn ... into ...,
+            swap (a run of two), insert (sounds, and then say where)
     Where:  before ..., after ..., between ... and ..., at the start, at the end.
             All that you name has to hold. A word's first vowel is stressed.
+    Runs:   "+" joins sounds or classes that stand side by side: s+voiceless stop.
+            Matches go from left to right and never overlap, and the longest wins.
+            No direction may grow a word past {max_sounds} sounds.
     Requests:
       words         list the vocabulary
       talk          hear some everyday speech

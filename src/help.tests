@@ -5,8 +5,13 @@ test "the manual names every verb" { expect manual().contains(each(Verb.all).nam
 
 expect manual().contains("  seed 7 ")
 
+test "the manual teaches runs" {
+  expect manual()
+    .contains(each("turn a+u into o", "swap vowel+liquid", "insert e", "past 40 sounds"))
+}
+
 test "each of the manual's directions can be read" {
-  for line in manual().lines()[1..4] {
+  for line in manual().lines()[1..6] {
     for example in line.split_text("  ") {
       if not example.is_blank() { expect direction(example).can_alter() }
     }
