@@ -1,4 +1,6 @@
 // A sound change, and what it does to one word.
+part proofs/changes
+
 import ./sounds { Class, Form, Sound, pronounce }
 
 // Each verb turns a sound in `from` into the one at the same place in `to`, and leaves the rest.
@@ -234,9 +236,15 @@ fn Change.can_reach(self, run: Run) -> Bool {
 fn Change.can_be_first(self) -> Bool { @left.allows_edge() and @stress != :unstressed }
 
 fn Change.can_follow(self) -> Bool {
-  @left.is_free() or @left.runs.any(run => {
-    run.all(pattern => pattern.has_any(sound => @stress != :stressed or not Class.vowel.has(sound)))
-  })
+  @left.is_free() or @left.runs.any(run => @can_come_after(run))
+}
+
+fn Change.can_come_after(self, run: Run) -> Bool {
+  run.all(pattern => pattern.has_any(sound => @can_pass(sound)))
+}
+
+fn Change.can_pass(self, sound: Sound) -> Bool {
+  @stress != :stressed or not Class.vowel.has(sound)
 }
 
 fn Change.can_be_last(self) -> Bool { @right.allows_edge() }
@@ -247,18 +255,60 @@ fn Change.can_precede(self) -> Bool { @right.is_free() or @right.runs.any(run =>
 pub proof fn idle_change_alters_nothing(change: Change, form: Form) {
   require not change.can_alter()
   claim after_change(change, form) == form
+
+  if change.action is :insert(_) {
+    idle_insertion_fills_nothing(change, form, form.size + 1)
+  } else {
+    idle_change_keeps_rest(change, form, 0)
+  }
 }
 
 // A direction that's refused for matching only a word of one sound matches no longer word.
 pub proof fn narrow_change_misses_longer_words(change: Change, form: Form, at: Int, size: Int) {
   require change.matches_only_one_sound() and form.size > 1
   claim not is_match(change, form, at, size)
+
+  if is_match(change, form, at, size) { match_is_foreseen(change, form, at, size) }
 }
 
 // Any other direction that matches a word of one sound also matches some longer word.
 pub proof fn other_change_matches_longer_words(change: Change, only: Sound) {
   require not change.matches_only_one_sound() and is_match(change, [only], 0, 1)
-  claim any form: [Sound] { form.size > 1 and has_match(change, form) }
+  claim any word: AnyWord { is_longer_match(change, word) }
+
+  match_is_foreseen(change, [only], 0, 1)
+  if change.can_precede() {
+    matches_with_more_after(change, only)
+  } else if change.can_follow() {
+    matches_with_more_before(change, only)
+  } else {
+    matches_longer_target(change)
+  }
+}
+
+// A verb such as "raise" moves each sound one step at most, and never adds or loses one.
+pub proof fn no_sound_is_shifted_twice(change: Change, verb: Verb, form: Form) {
+  require change.action == :shift(verb)
+  claim is_shifted_once(verb, form, after_change(change, form))
+
+  rest_is_shifted_once(change, verb, form, 0)
+}
+
+// A change that fed on its own results could grow a word without end. This one adds its new sounds
+// at most once for each sound that the word had, or for each gap.
+pub proof fn growth_is_bounded(change: Change, form: Form) {
+  claim match change.action {
+    :shift(_) | :swap => after_change(change, form).size == form.size
+    :drop => after_change(change, form).size <= form.size
+    :turn_into(sounds) => after_change(change, form).size <= form.size * sounds.size
+    :insert(sounds) => after_change(change, form).size <= form.size + (form.size + 1) * sounds.size
+  }
+
+  if change.action is :insert(sounds) {
+    filling_is_bounded(change, sounds, form, form.size + 1)
+  } else {
+    rest_is_bounded(change, form, 0)
+  }
 }
 
 // What a change means, for the claims. It's kept apart from the code above on purpose.
@@ -302,9 +352,18 @@ spec fn is_match(change: Change, form: [Sound], at: Int, size: Int) -> Bool {
     }
 }
 
-spec fn has_match(change: Change, form: [Sound]) -> Bool {
-  any at in 0..form.size {
-    any size in 1..=form.size { is_match(change, form, at, size) }
+spec fn is_shifted_once(verb: Verb, before: [Sound], after: [Sound]) -> Bool {
+  after.size == before.size
+    and every at, sound in before { after[at] == sound or after[at] == verb.shift(sound) }
+}
+
+// Unlike a Form, it has no limit on its size.
+spec data AnyWord { form: List<Sound> }
+
+// The word has more than one sound, and the change matches somewhere in it.
+spec fn is_longer_match(change: Change, word: AnyWord) -> Bool {
+  word.form.size > 1 and any at in 0..word.form.size {
+    any size in 1..=word.form.size { is_match(change, word.form, at, size) }
   }
 }
 
