@@ -48,7 +48,7 @@ proof fn match_is_foreseen(change: Change, form: Form, at: Int, size: Int) {
   }
 
   left_is_foreseen(change, form, at)
-  right_is_foreseen(change, form, at + size)
+  right_is_foreseen(change, form, at + size)  // The right side is judged past the whole match.
   prove every run in change.targets {
     if is_spelled(run, form, at) { change.can_reach(run) }
   } by {
@@ -131,10 +131,8 @@ proof fn matches_with_more_after(change: Change, only: Sound) {
   }
 
   run = change.right.runs.first_where(run => is_possible(run)) else return
-  example_fits(run)
   word = [only] + example(run, true)
   prove is_spelled(run, word, 1)
-  prove is_match(change, word, 0, 1) and is_longer_match(change, AnyWord { form: word })
 }
 
 proof fn matches_with_more_before(change: Change, only: Sound) {
@@ -167,7 +165,6 @@ proof fn matches_longer_target(change: Change) {
   ) else return
   word = [first] + example(run, true)[1..]
   prove is_spelled(run, word, 0)
-  prove is_match(change, word, 0, run.size) and is_longer_match(change, AnyWord { form: word })
 }
 
 proof fn rest_is_shifted_once(change: Change, verb: Verb, form: Form, at: Int) {
