@@ -133,7 +133,27 @@ test "runs that meet and overlap are changed as the model says" (dense: Dense, w
   }
 }
 
-// Every word of a, i and t that has up to this many sounds.
+// The program and the model both judge targets one by one. This tries the words themselves, where
+// one match might hide another or cancel it out.
+test "a change with overlapping runs is idle or narrow just when every short word says so" {
+  command = each("turn _ into a+i", "turn _ into a+a", "turn _ into a", "raise _")
+  stress = each("", "stressed", "unstressed")
+  words = short_words(6)
+  for targets in ["a", "a+i", "i+i", "a, a+i", "a+a, a", "i+i, i+a", "a+i, vowel+i"] {
+    for left in ["", "at the start", "after a", "after t"] {
+      for right in ["", "at the end", "before i", "before a+i"] {
+        change = direction("{command.replace("_", "{stress} {targets}")} {left} {right}")
+        expect change.can_alter() == words.any(word => change.apply(word) != word)
+
+        probe = Change { ..change, action: :drop }
+        longest = words.last_where(word => probe.apply(word) != word)
+        expect change.matches_only_one_sound() == (longest?.size == 1)
+      }
+    }
+  }
+}
+
+// Every word of a, i and t that has up to this many sounds, from the shortest to the longest.
 fn short_words(most: Int) -> List<Form> {
   letters: List<Form> = Letter.all.map(letter => [letter.sound])
   if most == 1 { return letters }

@@ -39,3 +39,27 @@ grep -q '# year 100000$' score
 { cat score; echo words; } | "$PROGRAM" | sed -n '/^The words of/,$p' > second
 [ -s first ]
 cmp first second
+
+# A run may be of any length, and a word that it would swell is left as it was.
+run=$(yes a | head -n 500000 | paste -sd+ -)
+printf 'drop %s\nturn vowel into %s\ninsert %s after a vowel\nscore\n' "$run" "$run" "$run" | "$PROGRAM" > out
+grep -q '^No word matches' out
+[ "$(grep -c '^The sopranos refuse: sina, "sun", would grow past 40 sounds' out)" = 2 ]
+grep -q '^# The score: 1 direction so far' out
+
+# A long score of runs, in which many directions are refused for growth, also plays again.
+for _ in $(seq 50); do
+  cat <<'LINES'
+insert uh between consonants
+altos: swap vowel+liquid
+turn vowel into a+i
+basses: turn a+i into e
+sopranos, tenors: drop unstressed vowel+stop
+LINES
+done > directions
+{ cat directions; echo score; echo words; } | "$PROGRAM" > out
+grep -q 'would grow past 40 sounds' out
+sed -n '/^The words of/,$p' out > first
+{ sed -n '/^# The score/,/^$/p' out; echo words; } | "$PROGRAM" | sed -n '/^The words of/,$p' > second
+[ -s first ]
+cmp first second
