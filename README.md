@@ -108,7 +108,13 @@ one. If an old score has the comment `# Play it again with --seed 7.`, put `seed
 ## What's proved
 These hold for every sound change, once it has been read, and every state of the choir:
 - Each section that's addressed applies the change to the present form of every word, at exactly the
-  places that match. The other sections stay as they were.
+  places that match: from left to right, the longest first and with no overlap, or for `insert` once
+  in each gap that fits. Each place is judged by the word as it was. The other sections stay as they
+  were.
+- A verb such as `raise` moves no sound more than one step. `turn` and `insert` add no more than one
+  copy of their new sounds for each sound or gap that the word had, and no other verb lengthens it.
+- A direction never leaves an everyday word both longer than it was and longer than 40 sounds, unless
+  the word has just been given a compound.
 - Replaying the steps of a word's stored history, from its root, gives each form that's recorded
   there and then its present form. A direction only adds to a history.
 - The changes in a stored history are just those directions of the score that were given to that
@@ -122,11 +128,12 @@ These hold for every sound change, once it has been read, and every state of the
 - No section ever has two important words that sound the same, or an empty word. Every seed gives
   words that are all different, and none empty. For the built-in vocabulary, that's checked when the
   program starts.
-- The choir refuses a change if, and only if, it would leave nothing of some word, and the refusal
-  names such a word. A direction that's turned down earlier, as one that "could never alter a word",
+- The choir refuses a change if, and only if, it would leave nothing of some word or grow one past 40
+  sounds. The refusal says rightly which, and names the first such section of those addressed and its
+  first such word. A direction that's turned down earlier, as one that "could never alter a word",
   would have left every word as it was. One that's turned down as matching "only a word of one
-  sound" matches no longer word, and any other that matches a word of one sound matches a longer one
-  too. Every other direction is taken.
+  sound" matches no longer word, and any other whose sounds match a word of one sound matches a
+  longer one too. Every other direction is taken.
 - A seed, once it has been read, is taken if, and only if, the score is empty. The whole choir then
   starts afresh from that seed's words, and who is being led stays as it was.
 - When a line is refused, for any reason, nothing has changed.
@@ -144,12 +151,15 @@ don't say that the program never panics, or that it always finishes inventing a 
   meanings, fitting helpers, verses and sayings with the program. Nothing checks their English, or
   that of the stories in the complaints.
 - **Reading a line,** and working out whom it addresses. The tests read each printed direction with
-  a reader of their own (src/wording.tests). They also draw addresses, and try runs of up to three
-  sounds and classes. Shared nouns are tried against a model (src/lists.tests), on lists of three and
-  on each pair of classes. Other ways to word a line are tried by examples.
+  a reader of their own (src/wording.tests). They also draw addresses, and try up to three sounds
+  and classes with nothing between them. Shared nouns are tried against a model (src/lists.tests),
+  on lists of three and on each pair of classes. Other ways to word a line are tried by examples. So
+  is the hint about "+". Refusing a swap that isn't of two sounds, or an insertion with no
+  condition, is part of reading.
 - **Typing back what's printed:** that a direction changes the same sounds again, and that a score,
   played into a fresh start with no options, gives every section the same words.
 - **The tables of classes and verbs,** sound by sound, against phonetic features
   (src/phonetics.tests). The model has its own list of important words.
 - That the best helper goes into a compound, that `undo` restores the very same words, that no word
-  of the song is empty, and that every direction which could never alter a word is turned down.
+  of the song is empty or grows past the limit, and that every direction which could never alter a
+  word is turned down.
