@@ -1,11 +1,10 @@
 # Notes
 
 ## Open questions about the spec
-- **Should "drop e and ai" get the hint about "+"?** Here it doesn't. The hint follows just the
-  refusals that ask for a sound. In this line the list ends at "e", so the refusal asks for a
-  condition, as it always has.
-- **May runs be listed with nothing between them?** Here they may, if a single sound stands on each
-  side of the gap, so "drop a+i a+u" is a list of two.
+- **What should `undo year N` do if a later direction can't be followed without that one?** The later
+  one might then wear a word away, or grow one past 40 sounds, against rules 6 and 10. Here the whole
+  `undo` is refused, and names the later direction, so that I can take that back first. The other
+  way would be to drop it from the score too, but the ticket says that later directions stay.
 
 ## Rules that must always hold
 1. A sound change alters every matching word of the sections that I gave it to, at every place
@@ -21,6 +20,8 @@
 8. A score, played alone into a fresh start with no options, gives every section the same words.
 9. One direction never changes a sound twice, or feeds on its own results.
 10. No sound change leaves a word both longer than it was and longer than 40 sounds. A compound may.
+11. A direction that's taken back leaves no trace in any word, history or song.
+12. When a direction is taken back, a section that was never given it keeps every word as it was.
 
 ## Other rules that a user would notice
 - The first 24 of the 52 words are important. A collision takes two of those, and any other pair of
@@ -53,6 +54,10 @@
   `seed` and `dialects` are always about the whole choir.
 - `seed N` takes any number that `--seed` does, and replaces any earlier seed. Who is being led stays
   as it was. It's refused while the score holds a direction, but a bad number is pointed out first.
+- `undo year N` reads its number as `seed` does, and points out a bad one before it looks at the
+  score. The years in every section's histories move with the score.
+- A refused `undo year N` names the first later direction that would harm a word, by the year that
+  `score` now gives it, and quotes the word as it would have sounded just before that direction.
 - "all the altos" means just the altos. Any other address that names both the whole choir and a part
   of it, such as "the bass choir" or "Mira and everyone", is refused.
 - In a list of sounds, "and", "or" and a comma all mean "any of these", apart from the "and" of
@@ -60,13 +65,15 @@
 - "between labial and velar stops" shares no noun, since its two sides are two lists. It means after
   any labial and before a velar stop.
 - No article follows a "+", so "a" is always the vowel there. "+" joins sounds only in a direction.
+- The hint about "+" follows just the refusals that ask for a sound. In "drop e and ai" the list ends
+  at "e", so the refusal asks for a condition, and has no hint.
 - `insert` names its sounds and then its conditions, and takes no "initial", "final" or stress.
   "everywhere" isn't a condition.
 - "a" is an article before a consonant, so "before a t k" leaves the vowel out, and it takes "drop a,
   h" to drop both. Before a vowel it's the vowel, so "before a u" means "before a or u".
 - "stressed", "unstressed", "initial" and "final" apply to the whole list that follows. Only vowels
   have stress, so "drop unstressed vowels and h" is refused, and takes two directions.
-- Two items may be listed with nothing between them only where single sounds meet, as in "p t k". A
-  class right beside a sound, as in "the vowel e", is refused, and so is one right after a plural, as
-  in "nasals labials".
+- Two items may be listed with nothing between them only where single sounds meet, as in "p t k".
+  That goes for runs too, so "drop a+i a+u" is a list of two. A class right beside a sound, as in "the
+  vowel e", is refused, and so is one right after a plural, as in "nasals labials".
 - A line that isn't understood gets its reason on standard output, and the exit code stays 0.
