@@ -280,6 +280,7 @@ const few_lists: List<List<Run>> = [
   [[:classes([:high, :vowel])], [:sound(:a)]],
   [[:classes([:high])], [:classes([:front, :vowel])]],
   [[:classes([:vowel]), :sound(:a)]],
+  [[:classes([:vowel]), :sound(:n), :sound(:a)]],
   [[:sound(:a), :classes([:high])], [:classes([:front, :vowel])]],
 ]
 

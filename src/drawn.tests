@@ -49,17 +49,28 @@ pub table Letter | sound: Sound {
   t              | :t
 }
 
+// A list that's drawn this deep inside a value never gets a third item, so each size is a case.
+pub type Few<T> = one(T) | two(T, T) | three(T, T, T)
+
+fn items<T: Copy>(few: Few<T>) -> List<T> {
+  match few {
+    :one(first) => [first]
+    :two(first, second) => [first, second]
+    :three(first, second, third) => [first, second, third]
+  }
+}
+
 pub type Near = letter(Letter) | vowel | consonant
-pub type DenseRun = List<Near> where 1 <= it.size <= 3
-pub type DenseTargets = List<DenseRun> where 1 <= it.size <= 3
+pub type DenseRun = Few<Near>
+pub type DenseTargets = Few<DenseRun>
 pub type DenseSide = edge | one(DenseRun, Bool) | two(DenseRun, DenseRun)
-pub type DenseSounds = List<Letter> where 1 <= it.size <= 3
+pub type DenseSounds = Few<Letter>
 pub type DenseAction = raise | voice | turn_into(DenseSounds) | drop | swap | insert(DenseSounds)
 
 pub fn form_of(letters: [Letter]) -> Form { letters.map(letter => letter.sound) }
 
 fn run_of(run: DenseRun) -> Run {
-  run.map(near => match near {
+  items(run).map(near => match near {
     :letter(letter) => Pattern.sound(letter.sound)
     :vowel => Pattern.classes([:vowel])
     :consonant => Pattern.classes([:consonant])
@@ -81,13 +92,17 @@ pub fn Dense.change(self) -> Change {
   action: Action = match @action {
     :raise => :shift(:raise)
     :voice => :shift(:voice)
-    :turn_into(letters) => :turn_into(form_of(letters))
+    :turn_into(letters) => :turn_into(form_of(items(letters)))
     :drop => :drop
     :swap => :swap
-    :insert(letters) => return Change { action: :insert(form_of(letters)), left, right }
+    :insert(letters) => return Change { action: :insert(form_of(items(letters))), left, right }
   }
 
   // A swap is read only with runs of two, so each run is cut or repeated to that size.
-  targets = @targets.map(run => run_of(if @action == :swap { (run + run)[..2] } else { run }))
+  targets: List<Run> = items(@targets).map(dense => {
+    run = run_of(dense)
+    if @action == :swap { copy (run + run)[..2] } else { run }
+  })
+
   Change { action, targets, stress: @stress, left, right }
 }
