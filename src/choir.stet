@@ -36,6 +36,12 @@ pub data Silenced { section: Section, meaning: Meaning }
 // The direction would have grown this word past the limit.
 pub data Overgrown { section: Section, meaning: Meaning }
 
+// Without the direction that was to be taken back, the later one of this year would have harmed a
+// word, which would then have sounded like `form`.
+pub data Needed { year: Int, harm: Harm, section: Section, meaning: Meaning, form: Form }
+
+pub type Harm = silenced | overgrown
+
 pub type Choir { dialects: [Dialect; 4], pub readonly score: List<Direction> }
   // Every history follows the score: no direction is skipped, made up or out of order.
   claim every section: Section { keeps_score(@dialects[Int(section)], @score, section) }
@@ -161,22 +167,47 @@ pub fn Choir.conduct(edit self, direction: Direction) {
   @score.push(direction)
 }
 
-// Takes back the last direction, and returns it. The choir starts afresh and follows all the others
-// again, so nothing of that one can linger.
-pub fn Choir.undo(edit self) -> Direction? {
-  claim result == (old @score).last()
-  claim if result is some(last) { @score + [last] == old @score } else { identical(self, old self) }
-
-  last = copy (try @score.last())
-  var earlier = Choir(@dialects[0].words.map(word => word.root))
-  for at, direction in @score[..@score.size - 1] {
-    invariant earlier.score == @score[..at]
-
-    earlier.conduct(direction) catch _ { panic("the choir followed this direction before") }
+// Takes back the direction of this year, if there is one, and returns it. The choir starts afresh
+// and follows all the others again, so nothing of that one can linger.
+pub fn Choir.undo(edit self, year: Int) -> Direction? {
+  claim if succeeds and result is some(undone) {
+    undone == (old @score)[year / 50 - 1] and @score == without(old @score, year / 50 - 1)
+  } else {
+    identical(self, old self)
   }
 
-  self = earlier
-  last
+  claim (succeeds and result is none)
+    == not (year % 50 == 0 and 50 <= year <= 50 * (old @score).size)
+
+  // Only a later direction can stand in the way, so the last one can always be taken back.
+  claim if fails Needed { year: later, .. } { year < later <= 50 * @score.size }
+
+  if year % years_per_direction != 0 { return none }
+  undone_at = year / years_per_direction - 1
+  undone = copy (try @score.get(undone_at))
+  var afresh = Choir(@dialects[0].words.map(word => word.root))
+  for at, direction in @score {
+    invariant afresh.score == without(@score[..at], undone_at)
+
+    if at == undone_at { continue }
+    afresh.conduct(direction) catch e {
+      if at < undone_at { panic("the choir followed this direction before") }
+      (harm, section, meaning) = match e {
+        Silenced(lost) => (Harm.silenced, lost.section, lost.meaning)
+        Overgrown(long) => (Harm.overgrown, long.section, long.meaning)
+      }
+
+      form = afresh.dialect(section).word(meaning).form
+      fail Needed { year: (at + 1) * years_per_direction, harm, section, meaning, form }
+    }
+  }
+
+  self = afresh
+  undone
+}
+
+spec fn without(score: [Direction], at: Int) -> [Direction] {
+  if 0 <= at < score.size { score[..at] + score[at + 1..] } else { score }
 }
 
 // Groups these sections so that those who say every word alike are together.

@@ -85,9 +85,9 @@ test "undo restores the choir as it was before each direction" (moves: Moves) {
   }
 
   while past.pop() is some(before) {
-    expect choir.undo() is not none
+    expect choir.undo(choir.year()) is not none
     expect choir == before
   }
 
-  expect choir.undo() is none
+  expect choir.undo(choir.year()) is none
 }

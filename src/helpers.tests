@@ -3,11 +3,18 @@ import ./choir { Direction, Section }
 import ./directions { describe, read_direction }
 import ./drawn { Drawn }
 import ./phrases { Phrase }
+import ./session { Session }
 import ./wording { meaning_of }
 
 pub fn direction(line: Str) -> Change {
   var phrase = Phrase(line)
   (read_direction(edit phrase) catch e { panic("{e.message}") }) else panic("no verb")
+}
+
+// The replies to these lines, one after another.
+pub fn replies(lines: [Str]) -> Text {
+  var session = Session()
+  lines.map(line => session.reply(line)).join("\n")
 }
 
 // A generated change seldom matches a word, so most moves are ones that do, and often collide.

@@ -1,11 +1,5 @@
 // Whole sittings with runs of sounds, as the owner gave them.
-import ./session { Session }
-
-// The replies to these lines, one after another.
-fn replies(lines: [Str]) -> Text {
-  var session = Session()
-  lines.map(line => session.reply(line)).join("\n")
-}
+import ./helpers { replies }
 
 test "a run is a target or a condition, and shares no noun" {
   lines: List<Str> = [

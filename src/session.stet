@@ -1,7 +1,7 @@
 // One sitting with the choir: understands each of the conductor's lines, and replies to it.
 import ./audience { Audience, Sections, read_audience }
 import ./changes { Change }
-import ./choir { Choir, Direction, Overgrown, Section, Silenced }
+import ./choir { Choir, Direction, Needed, Overgrown, Section, Silenced, years_per_direction }
 import ./dialects { max_sounds, survives }
 import ./directions { describe, read_direction }
 import ./help
@@ -11,7 +11,7 @@ import ./news
 import ./phrases { Phrase, Unclear }
 import ./recitals
 import ./song
-import ./sounds { spell }
+import ./sounds { Form, spell }
 import ./survey
 import ./talk
 import ./vocabulary { Meaning, founding_roots }
@@ -46,13 +46,25 @@ pub fn Session.reply(edit self, line: Str) -> Text {
         word = @quote(long.section, long.meaning)
         refusal(long.section, "{word}, would grow past {max_sounds} sounds")
       }
+      Needed(needed) => {
+        word = quoted(needed.form, needed.meaning)
+        harm: Text = match needed.harm {
+          :silenced => "leave nothing of {word}"
+          :overgrown => "grow {word}, past {max_sounds} sounds"
+        }
+
+        reason = "without that direction, the one of the year {needed.year} would {harm}"
+        refusal(needed.section, reason)
+      }
     }
   }
 }
 
 fn Session.quote(self, section: Section, meaning: Meaning) -> Text {
-  "{spell(@choir.dialect(section).word(meaning).form)}, \"{meaning.name}\""
+  quoted(@choir.dialect(section).word(meaning).form, meaning)
 }
+
+fn quoted(form: Form, meaning: Meaning) -> Text { "{spell(form)}, \"{meaning.name}\"" }
 
 fn refusal(section: Section, reason: Str) -> Text {
   "The {section.name} refuse: {reason}. Nobody's speech has changed.\n"
@@ -103,17 +115,18 @@ fn Session.obey(edit self, edit phrase: Phrase) -> Text {
     "dialects" => survey.report(@choir)
     "score" => recitals.score(@choir, @seed)
     "seed" => {
-      number = phrase.peek().to_int() else fail phrase.expected("a whole number")
-      phrase.advance()
-      phrase.finish()
+      number = read_last_number(edit phrase)
       @reseed(number)
       "The founders now speak the vocabulary of seed {number}.\n"
     }
     "undo" => {
+      if phrase.accept(["year"]) { return undo(edit @choir, read_last_number(edit phrase)) }
       phrase.finish()
-      undone = @choir.undo() else fail Unclear { message: "There's no direction to take back." }
-      "It's the year {@choir.year()} again. You never taught the {name_sections(undone.sections)} "
-        + "to {describe(undone.change)}.\n"
+      if @choir.score.is_empty() {
+        fail Unclear { message: "There's no direction to take back." }
+      }
+
+      undo(edit @choir, @choir.year())
     }
     "help" => help.manual()
     "sounds" => help.sound_chart()
@@ -148,6 +161,13 @@ fn read_last_names(edit phrase: Phrase, otherwise: Audience) -> Audience {
   audience
 }
 
+fn read_last_number(edit phrase: Phrase) -> Int {
+  number = phrase.peek().to_int() else fail phrase.expected("a whole number")
+  phrase.advance()
+  phrase.finish()
+  number
+}
+
 fn conduct(edit choir: Choir, sections: [Section], change: Change) -> Text {
   // A direction is taken unless it's too narrow, is idle or would harm a word, and it's taken as
   // it was given.
@@ -176,6 +196,22 @@ fn conduct(edit choir: Choir, sections: [Section], change: Change) -> Text {
   choir.conduct(direction)
   groups = choir.by_dialect(Section.all)
   news.report(choir, direction) + if groups == groups_before { "" } else { survey.headline(groups) }
+}
+
+fn undo(edit choir: Choir, year: Int) -> Text {
+  undone = choir.undo(year) else fail Unclear {
+    message: "No direction was given in the year {year}. \"score\" lists them.",
+  }
+
+  later = (choir.year() - year) / years_per_direction + 1
+  moved: Text = match later {
+    0 => ""
+    1 => "The direction after it now comes {years_per_direction} years earlier.\n"
+    else => "The {later.with_commas()} directions after it now come {years_per_direction} years earlier.\n"
+  }
+
+  "It's the year {choir.year()} again. You never taught the {name_sections(undone.sections)} "
+    + "to {describe(undone.change)}.\n{moved}"
 }
 
 fn recount(choir: Choir, edit phrase: Phrase, addressed: Audience) -> Text {

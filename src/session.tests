@@ -272,6 +272,50 @@ expect play(["drop z", "altos: drop h", "undo"])
 
 expect play(["undo"]) == "There's no direction to take back.\n"
 
+test "a year is read as a seed is" {
+  for number in ["", "x", "1e3", "50.0", ".5", "1,000", "50 50", "9223372036854775808"] {
+    expect play(["drop h", "undo year {number}"]) == play(["seed {number}"])
+  }
+
+  for number in ["+50", "050", "50."] {
+    expect play(["drop h", "Undo Year {number}"]) == play(["drop h", "undo"])
+  }
+
+  for year in [Int.min_value(), -100, 49, 51, Int.max_value() - 7, Int.max_value()] {
+    expect play(["drop h", "undo year {year}"])
+      == "No direction was given in the year {year}. \"score\" lists them.\n"
+  }
+}
+
+// The first of the three directions is all that keeps the last from harming a word.
+fn expect_first_needed(lines: [Str], refusal: Str) {
+  var session = Session()
+  for line in lines { expect session.reply(line).starts_with("Year ") }
+  before = copy session
+  expect session.reply("undo year 50") == "{refusal} Nobody's speech has changed.\n"
+  expect session == before
+
+  _ = session.reply("undo year 150")
+  expect session.reply("undo year 50").starts_with("It's the year 50 again.")
+}
+
+test "a direction stays if a later one would wear a word away without it" {
+  expect_first_needed(
+    ["basses: turn n+e into n+u", "turn n into m", "basses: drop m+e"],
+    "The basses refuse: without that direction, the one of the year 150 would leave nothing of "
+      + "me, \"you\".",
+  )
+}
+
+test "a direction stays if a later one would grow a word past 40 sounds without it" {
+  long = List.filled(40, "o").join("+")
+  expect_first_needed(
+    ["turn u into o", "turn f into v", "tenors: turn a+u into {long}"],
+    "The tenors refuse: without that direction, the one of the year 150 would grow vau, \"wind\", "
+      + "past 40 sounds.",
+  )
+}
+
 test "a seed gives the whole choir the words that the option does" (earlier: Int?, seed: Int) {
   var session = Session(earlier)
   expect session.reply("altos: seed {seed}")
@@ -332,7 +376,7 @@ const jumble: List<Text> = [
   "raise", "drop", "turn", "into", "a", "n", "every", "vowel", "voiceless", "stops", "final",
   "unstressed", "before", "after", "between", "and", "or", ",", "at", "end", "of", "altos", "mira",
   "all", "lead", "history", "moon", "sing", "talk", "words", "undo", "dialects", "help", "ask",
-  "to", "seed", "7", "labial", "+", "a+n", "swap", "insert",
+  "to", "seed", "7", "labial", "+", "a+n", "swap", "insert", "year", "50",
 ]
 
 test "any jumble of known words gets whole lines in reply" (lines: List<List<u8>>) {
