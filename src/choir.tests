@@ -91,3 +91,34 @@ test "undo restores the choir as it was before each direction" (moves: Moves) {
 
   expect choir.undo(choir.year()) is none
 }
+
+// Skips the directions that are refused.
+fn conducted(directions: [Direction]) -> Choir {
+  var choir = Choir(founding_roots())
+  for given in directions {
+    choir.conduct(given) catch _ {}
+  }
+
+  choir
+}
+
+test "a direction that's taken back leaves no trace, and other sections keep their words" (
+  moves: Moves,
+) {
+  before = conducted(moves.map(move => move.direction()))
+  for at, given in before.score {
+    never_given = conducted(before.score[..at] + before.score[at + 1..])
+    var choir = copy before
+    if never_given.score.size < before.score.size - 1 {
+      expect choir.undo(50 * (at + 1)) fails Needed { .. }
+      expect choir == before
+      continue
+    }
+
+    expect choir.undo(50 * (at + 1)) == given
+    expect choir == never_given
+    for section in Section.all {
+      expect given.sections.has(section) or choir.spellings(section) == before.spellings(section)
+    }
+  }
+}

@@ -3,7 +3,7 @@ import ./changes { Action, Change, Pattern, Run, Side, Stress }
 import ./choir { Direction, Section }
 import ./directions { describe }
 import ./drawn { alone }
-import ./helpers { Move, Seats, sections_of }
+import ./helpers { Common, Move, Seats, sections_of }
 import ./lists { spelled_out }
 import ./model
 import ./phonetics
@@ -14,8 +14,8 @@ import ./sounds { Sound }
 import ./speech { Entry, Speech, followed, forms, founded }
 import ./wording { meaning_of }
 
-// Something that the conductor does before a move.
-pub type Aside = lead(Seats) | undo | seed(Int)
+// Something that the conductor does before a move. `undo_year` picks one of the years so far.
+pub type Aside = lead(Seats) | undo | undo_year(u8) | seed(Int)
 
 // How the sections are called.
 pub type Manner = by_section | by_singer | in_a_sentence | all_of_each
@@ -59,6 +59,7 @@ pub fn played(seed: Int?, turns: Turns) -> Game {
     match turn.aside {
       some(:lead(seats)) => game.lead(sections_of(seats), turn.manner)
       some(:undo) => game.undo()
+      some(:undo_year(pick)) => game.undo_year(50 * (Int(pick) % (game.score.size + 1)))
       some(:seed(number)) => game.reseed(number)
       none => {}
     }
@@ -111,6 +112,55 @@ fn Game.undo(edit self) {
   _ = @eras.pop()
   start = "It's the year {@year()} again. You never taught the {listed(undone.sections)} to "
   expect_worded(reply, start, undone, ".\n")
+}
+
+fn Game.undo_year(edit self, year: Int) {
+  reply = @ask("undo year {year}")
+  undone_at = List.filled_by(@score.size, at => 50 * (at + 1)).find(year) else {
+    expect reply == "No direction was given in the year {year}. \"score\" lists them.\n"
+    return
+  }
+
+  // The eras before it stand, and each later direction is followed anew, 50 years earlier.
+  var eras = copy @eras[..undone_at + 1]
+  later = copy @score[undone_at + 1..]
+  for given in later {
+    var era = eras[eras.size - 1]
+    for section in given.sections {
+      if harm(era[Int(section)], given.change) is some(deed) {
+        expect reply
+          == "The {section.name} refuse: without that direction, the one of the year "
+            + "{50 * eras.size + 50} would {deed}. Nobody's speech has changed.\n"
+        return
+      }
+
+      era[Int(section)] = followed(era[Int(section)], given.change, 50 * eras.size)
+    }
+
+    eras.push(era)
+  }
+
+  undone = @score.remove(undone_at)
+  @eras = eras
+  start = "It's the year {@year()} again. You never taught the {listed(undone.sections)} to "
+  end: Text = match later.size {
+    0 => ".\n"
+    1 => ".\nThe direction after it now comes 50 years earlier.\n"
+    else => ".\nThe {later.size} directions after it now come 50 years earlier.\n"
+  }
+
+  expect_worded(reply, start, undone, end)
+}
+
+// What the change would do to the first word that it harms.
+fn harm(speech: Speech, change: Change) -> Text? {
+  for entry in speech {
+    word = "{entry.form}, \"{entry.name}\""
+    if model.changed(change, entry.form) == "" { return "leave nothing of {word}" }
+    if model.balloons(change, entry.form) { return "grow {word}, past 40 sounds" }
+  }
+
+  none
 }
 
 fn Game.reseed(edit self, seed: Int) {
@@ -338,4 +388,26 @@ test "a compound may pass 40 sounds, and may then change so long as it doesn't g
   game.expect_words()
   game.expect_score()
   game.expect_histories(:altos)
+}
+
+// Drawn games are short. This one is long enough that many of its directions depend on others.
+test "any direction of a long game is taken back as the model says" {
+  var game = scripted(Common.all.map(common => (Int(common) * 7 % 15 + 1, common.line)))
+  game.undo_year(50 * each(1..=Common.all.size))
+  game.expect_words()
+  game.expect_score()
+  for section in Section.all { game.expect_histories(section) }
+}
+
+test "of the later directions that need one, the first is named, and its first section" {
+  var game = scripted([
+    (1, "drop every h"),
+    (15, "turn every n+e into n+u"),
+    (15, "turn every n into m"),
+    (12, "drop every m+e"),
+    (1, "drop every m+e"),
+  ])
+  game.undo_year(100)
+  expect game.score.size == 5
+  game.expect_words()
 }
