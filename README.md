@@ -97,6 +97,7 @@ neither borrows nor lends.
 | `dialects` | compare the sections, and find their false friends |
 | `lead altos`, `lead all` | choose who hears the lines that follow |
 | `undo` | take back the last direction |
+| `undo year 100` | take back the direction that `score` lists for that year |
 | `score` | list your seed, if any, and your directions so far |
 | `seed 7` | give the whole choir the founding vocabulary of `--seed 7`, while the score has no direction |
 | `help`, `quit` | |
@@ -104,6 +105,18 @@ neither borrows nor lends.
 The program saves nothing. To keep a language, copy what `score` prints into a file such as
 score.txt, and carry on later with `cat score.txt - | tmp/main`. A score sets its own seed, if you had
 one. If an old score has the comment `# Play it again with --seed 7.`, put `seed 7` in its place.
+
+### Taking back an earlier direction
+    > undo year 100
+    It's the year 150 again. You never taught the basses to drop every h.
+    The 2 directions after it now come 50 years earlier.
+
+The whole choir then speaks as though you had never given it, whoever is addressed. Later directions
+stay in order, for the same sections, so a compound may vanish, appear or get another helper. The
+seed and who is being led stay as they were. A plain `undo` never brings a direction back.
+
+If a later direction would then leave nothing of a word, or grow one past 40 sounds, the choir
+refuses and nothing changes. The reply names that direction's year, so you can take it back first.
 
 ## What's proved
 These hold for every sound change, once it has been read, and every state of the choir:

@@ -47,7 +47,8 @@ pub fn manual() -> Text {
       history WORD  hear a word's history, as in "history moon" or "history sina"
       dialects      see how far the sections have drifted apart
       lead altos    lead only some sections from now on, until "lead all"
-      undo          take back the last direction
+      undo          take back the last direction, or an earlier one, as in
+                    "undo year 100". Those after it then come {years_per_direction} years earlier
       score         list your directions, to keep and play again
       seed 7        invent another founding vocabulary, before any direction
       sounds        list the sounds, their classes and what each verb does

@@ -4,6 +4,7 @@ import ./phonetics
 test "the manual names every verb" { expect manual().contains(each(Verb.all).name) }
 
 expect manual().contains("  seed 7 ")
+expect manual().contains("\"undo year 100\"")
 
 test "the manual teaches runs" {
   expect manual()
