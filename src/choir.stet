@@ -3,6 +3,7 @@ part proofs/choir
 
 import ./changes { Change, after_change }
 import ./dialects { Dialect, has_followed, is_first_harmed, is_overgrown, is_silenced, survives }
+import ./said { Said, after_direction, founders_of, speech_of }
 import ./sounds { Form, Sound }
 import ./vocabulary { Meaning }
 import ./words { Step, replayed }
@@ -45,6 +46,28 @@ pub type Harm = silenced | overgrown
 pub type Choir { dialects: [Dialect; 4], pub readonly score: List<Direction> }
   // Every history follows the score: no direction is skipped, made up or out of order.
   claim every section: Section { keeps_score(@dialects[Int(section)], @score, section) }
+
+  // What a section says comes of the founders' words and its directions in the score, and of
+  // nothing else. So a direction that has left the score has left no trace, not even in a compound.
+  claim every section: Section {
+    speech_of(@dialects[Int(section)].words)
+      == speech_after(founders_of(@dialects[0].words), @score, section)
+  }
+
+  // No direction of the score grows a word past the limit, whichever others have been taken back.
+  claim every at, given in @score {
+    every section in given.sections {
+      every said in speech_after(founders_of(@dialects[0].words), @score[..at], section) {
+        not is_overgrown(given.change, said.form)
+      }
+    }
+  }
+
+spec fn speech_after(founders: [Said], score: [Direction], section: Section) -> [Said] {
+  last = score.last() else return founders
+  before = speech_after(founders, score[..score.size - 1], section)
+  if last.sections.has(section) { after_direction(before, last.change) } else { before }
+}
 
 spec fn keeps_score(dialect: Dialect, score: [Direction], section: Section) -> Bool {
   every word in dialect.words { follows_score(word.root, word.steps, score, section) }
@@ -101,6 +124,7 @@ pub fn Choir.conduct(edit self, direction: Direction) {
   }
 
   claim if fails { identical(self, old self) }
+  claim founders_of(@dialects[0].words) == founders_of((old @dialects)[0].words)
 
   // A refusal names the first word that would have been harmed, and says rightly how.
   claim if fails Silenced { section, meaning } {
@@ -179,8 +203,19 @@ pub fn Choir.undo(edit self, year: Int) -> Direction? {
   claim (succeeds and result is none)
     == not (year % 50 == 0 and 50 <= year <= 50 * (old @score).size)
 
+  claim founders_of(@dialects[0].words) == founders_of((old @dialects)[0].words)
+
+  // A section that was never given it keeps every word as it was.
+  claim if succeeds and result is some(undone) {
+    every section: Section {
+      undone.sections.has(section)
+        or speech_of(@dialect(section).words) == speech_of((old self).dialect(section).words)
+    }
+  }
+
   // Only a later direction can stand in the way, so the last one can always be taken back.
   claim if fails Needed { year: later, .. } { year < later <= 50 * @score.size }
+  claim if fails Needed(needed) { would_harm(self, year / 50 - 1, needed) }
 
   if year % years_per_direction != 0 { return none }
   undone_at = year / years_per_direction - 1
@@ -188,6 +223,7 @@ pub fn Choir.undo(edit self, year: Int) -> Direction? {
   var afresh = Choir(@dialects[0].words.map(word => word.root))
   for at, direction in @score {
     invariant afresh.score == without(@score[..at], undone_at)
+    invariant founders_of(afresh.dialects[0].words) == founders_of(@dialects[0].words)
 
     if at == undone_at { continue }
     afresh.conduct(direction) catch e {
@@ -202,8 +238,30 @@ pub fn Choir.undo(edit self, year: Int) -> Direction? {
     }
   }
 
+  prove every section: Section {
+    undone.sections.has(section)
+      or speech_of(afresh.dialect(section).words) == speech_of(@dialect(section).words)
+  } by {
+    unheard_is_not_missed(founders_of(@dialects[0].words), @score, undone_at, section)
+  }
+
   self = afresh
   undone
+}
+
+// The refusal names a word that its direction would really harm, and says rightly how.
+spec fn would_harm(choir: Choir, undone_at: Int, needed: Needed) -> Bool {
+  at = needed.year / 50 - 1
+  given = choir.score.get(at) else return false
+  earlier = without(choir.score[..at], undone_at)
+  speech = speech_after(founders_of(choir.dialects[0].words), earlier, needed.section)
+  given.sections.has(needed.section)
+    and speech.get(Int(needed.meaning)) is some(said)
+    and said.form == needed.form
+    and match needed.harm {
+      :silenced => is_silenced(given.change, said.form)
+      :overgrown => is_overgrown(given.change, said.form)
+    }
 }
 
 spec fn without(score: [Direction], at: Int) -> [Direction] {

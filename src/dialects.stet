@@ -1,5 +1,6 @@
 // The speech of one section: how it follows a change, and repairs the collisions that come of it.
 import ./changes { Change, after_change }
+import ./said { after_direction, best_helper, repaired, speech_of }
 import ./sounds { Form, Sound }
 import ./vocabulary { Meaning, meanings }
 import ./words { Compound, Word, adds_step, has_undergone, records }
@@ -156,6 +157,7 @@ spec fn remembers(before: Word, after: Word) -> Bool {
 pub fn Dialect.follow(edit self, change: Change, year: Int) {
   proved require survives(self, change)
   claim has_followed(old self, self, change, year)
+  claim speech_of(@words) == after_direction(speech_of(old @words), change)
 
   // No singer forgets any of a word's history.
   claim every at, word in old @words { remembers(word, @words[at]) }
@@ -203,6 +205,7 @@ spec fn names_its_words(before: [Word], after: [Word], at: Int) -> Bool {
 fn repair(edit words: List<Word>, year: Int) {
   proved require is_vocabulary(words) and every word in words { word.form.size > 0 }
   claim is_vocabulary(words)
+  claim speech_of(words) == repaired(speech_of(old words), words.size)
   claim every at in 0..words.size {
     is_settled(old words, words, at, year) and not has_rival(words, at)
   }
@@ -212,6 +215,7 @@ fn repair(edit words: List<Word>, year: Int) {
       is_settled(old words, words, done, year) and not has_rival(words, done)
     }
 
+    invariant speech_of(words) == repaired(speech_of(old words), at)
     invariant every later in at..words.size { words[later] == (old words)[later] }
 
     // A new compound never sounds like a word that's still to come.
@@ -241,6 +245,7 @@ fn repair(edit words: List<Word>, year: Int) {
 fn choose_helper(words: [Word], head_at: Int) -> Int {
   proved require has_rival(words, head_at) and words[head_at].form.size > 0
   claim 0 <= result < words.size and result != head_at
+  claim result == best_helper(speech_of(words), head_at, words.size)
   claim every word in words { word.form != words[result].form + words[head_at].form }
 
   head = words[head_at]
@@ -250,6 +255,8 @@ fn choose_helper(words: [Word], head_at: Int) -> Int {
   // the first of the longest, since its rival is as long.
   var best = words.find_max_by(word => word.form.size) else panic("there are words")
   for at, helper in words {
+    invariant best == best_helper(speech_of(words), head_at, at)
+
     if at == head_at { continue }
     is_better = awkwardness(helper, head, fitting) < awkwardness(words[best], head, fitting)
     if is_better and is_unused(words, helper.form + copy head.form) { best = at }

@@ -51,3 +51,15 @@ proof fn follows_longer_score(
   )
   claim follows_score(root, steps, score + [direction], section)
 }
+
+proof fn unheard_is_not_missed(founders: [Said], score: [Direction], at: Int, section: Section) {
+  require 0 <= at < score.size
+  claim score[at].sections.has(section)
+    or speech_after(founders, without(score, at), section) == speech_after(founders, score, section)
+
+  earlier = score[..score.size - 1]
+  if at < earlier.size {
+    unheard_is_not_missed(founders, earlier, at, section)
+    prove without(score, at) == without(earlier, at) + [score[score.size - 1]]
+  }
+}
