@@ -58,8 +58,5 @@ proof fn unheard_is_not_missed(founders: [Said], score: [Direction], at: Int, se
     or speech_after(founders, without(score, at), section) == speech_after(founders, score, section)
 
   earlier = score[..score.size - 1]
-  if at < earlier.size {
-    unheard_is_not_missed(founders, earlier, at, section)
-    prove without(score, at) == without(earlier, at) + [score[score.size - 1]]
-  }
+  if at < earlier.size { unheard_is_not_missed(founders, earlier, at, section) }
 }
