@@ -40,6 +40,15 @@ grep -q '# year 100000$' score
 [ -s first ]
 cmp first second
 
+# Taking back the first of them all leaves the words, histories and song that the others give alone.
+requests='score\nwords\nhistory moon\nsing\n'
+{ cat directions; echo 'undo year 50'; printf "$requests"; } | "$PROGRAM" > out
+grep -q '^The 1,999 directions after it now come 50 years earlier' out
+sed -n '/^# The score/,$p' out > first
+{ sed 1d directions; printf "$requests"; } | "$PROGRAM" | sed -n '/^# The score/,$p' > second
+[ -s first ]
+cmp first second
+
 # A run may be of any length, and a word that it would swell is left as it was.
 run=$(yes a | head -n 500000 | paste -sd+ -)
 printf 'drop %s\nturn vowel into %s\ninsert %s after a vowel\nscore\n' "$run" "$run" "$run" | "$PROGRAM" > out
