@@ -198,6 +198,20 @@ fn conduct(edit choir: Choir, sections: [Section], change: Change) -> Text {
   news.report(choir, direction) + if groups == groups_before { "" } else { survey.headline(groups) }
 }
 
+fn undo_last(edit choir: Choir) -> Text {
+  // It's refused only if the score is empty, and takes just the last direction off it.
+  claim fails == (old choir).score.is_empty()
+  claim if succeeds {
+    choir.score == (old choir).score[..(old choir).score.size - 1]
+  }
+
+  if choir.score.is_empty() {
+    fail Unclear { message: "There's no direction to take back." }
+  }
+
+  undo(edit choir, choir.year())
+}
+
 fn undo(edit choir: Choir, year: Int) -> Text {
   undone = choir.undo(year) else fail Unclear {
     message: "No direction was given in the year {year}. \"score\" lists them.",
