@@ -132,7 +132,17 @@ These hold for every sound change, once it has been read, and every state of the
   there and then its present form. A direction only adds to a history.
 - The changes in a stored history are just those directions of the score that were given to that
   section and altered the word, in the order of the score and with their years. That's still so
-  after `undo`, which takes just the last direction off the score.
+  after `undo`.
+- Taking back a year's direction removes just that one from the score, and leaves the founders' words
+  as they were. If no direction has that year, nothing changes. A plain `undo` takes the last, and is
+  refused only if there's none.
+- A section's words and stored histories, with every compound and helper, are just what its own
+  directions in the score make of the founders' words. So a direction that's taken back leaves no
+  trace in them, and a section that was never given it keeps every word, and every history but for
+  its years.
+- The choir refuses to take a direction back only if a later one would then leave nothing of a word
+  or grow one past 40 sounds, and the refusal rightly names such a direction, section and word. No
+  direction that's still in the score grows a word past 40 sounds.
 - A word gets a compound if, and only if, it's important and the change made it sound exactly like
   an important word that's listed before it in that section.
 - The rival that's stored with a compound is such a word, and it keeps the form that they shared.
@@ -153,26 +163,28 @@ These hold for every sound change, once it has been read, and every state of the
 - The form in which a word is sung is its root after its section's changes, in the order of the score.
 
 The proofs begin once a line has been read, and stop before anything is printed. They take as given
-which sounds are in each class, what each verb makes of a sound, and which words are important. They
-don't say that the program never panics, or that it always finishes inventing a vocabulary.
+which sounds are in each class, what each verb makes of a sound, which words are important and which
+helpers fit each. They don't say that the program never panics, or that it always finishes inventing
+a vocabulary.
 
 ## What's only tested
 - **Whole games,** against a separate model (src/games.tests). They're drawn with any seed, address
-  any choice of sections, and use `lead`, `undo` and `seed`. Each reply to a direction, with its
-  altered words and its complaints, has to match the model's. So do the word list, the score, every
-  printed history, the song, the talk and the comparison of dialects. The model shares the lists of
-  meanings, fitting helpers, verses and sayings with the program. Nothing checks their English, or
-  that of the stories in the complaints.
+  any choice of sections, and use `lead`, `undo`, `undo year` and `seed`. Each reply to a direction,
+  with its altered words and its complaints, has to match the model's. So do the word list, the
+  score, every printed history, the song, the talk and the comparison of dialects. The model shares
+  the lists of meanings, fitting helpers, verses and sayings with the program. Nothing checks their
+  English, or that of the stories in the complaints.
 - **Reading a line,** and working out whom it addresses. The tests read each printed direction with
-  a reader of their own (src/wording.tests). They also draw addresses, and try up to three sounds
-  and classes with nothing between them. Shared nouns are tried against a model (src/lists.tests),
-  on lists of three and on each pair of classes. Other ways to word a line are tried by examples. So
-  is the hint about "+". Refusing a swap that isn't of two sounds, or an insertion with no
-  condition, is part of reading.
+  a reader of their own (src/wording.tests), with runs of up to three as targets and in conditions.
+  They also draw addresses, and try up to three sounds and classes with nothing between them. Shared
+  nouns are tried against a model (src/lists.tests), on lists of three and on each pair of classes.
+  Other ways to word a line are tried by examples. So is the hint about "+". Refusing a swap that
+  isn't of two sounds, or an insertion with no condition, is part of reading.
 - **Typing back what's printed:** that a direction changes the same sounds again, and that a score,
   played into a fresh start with no options, gives every section the same words.
 - **The tables of classes and verbs,** sound by sound, against phonetic features
   (src/phonetics.tests). The model has its own list of important words.
-- That the best helper goes into a compound, that `undo` restores the very same words, that no word
-  of the song is empty or grows past the limit, and that every direction which could never alter a
-  word is turned down.
+- That `undo` keeps who is being led, and that a refused one names the first direction in its way.
+- That the helper which goes into a compound is the one that NOTES.md describes, that no word of the
+  song is empty or grows past the limit, and that every direction which could never alter a word is
+  turned down.
