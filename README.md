@@ -119,53 +119,63 @@ If a later direction would then leave nothing of a word, or grow one past 40 sou
 refuses and nothing changes. The reply names that direction's year, so you can take it back first.
 
 ## What's proved
-These hold for every sound change, once it has been read, and every state of the choir:
-- Each section that's addressed applies the change to the present form of every word, at exactly the
-  places that match: from left to right, the longest first and with no overlap, or for `insert` once
-  in each gap that fits. Each place is judged by the word as it was. The other sections stay as they
-  were.
-- A verb such as `raise` moves no sound more than one step. `turn` and `insert` add no more than one
-  copy of their new sounds for each sound or gap that the word had, and no other verb lengthens it.
-- A direction never leaves an everyday word both longer than it was and longer than 40 sounds, unless
-  the word has just been given a compound.
-- Replaying the steps of a word's stored history, from its root, gives each form that's recorded
-  there and then its present form. A direction only adds to a history.
-- The changes in a stored history are just those directions of the score that were given to that
-  section and altered the word, in the order of the score and with their years. That's still so
-  after `undo`.
-- Taking back a year's direction removes just that one from the score, and leaves the founders' words
-  as they were. If no direction has that year, nothing changes. A plain `undo` takes the last, and is
-  refused only if there's none.
-- A section's words and stored histories, with every compound and helper, are just what its own
-  directions in the score make of the founders' words. So a direction that's taken back leaves no
-  trace in them, and a section that was never given it keeps every word, and every history but for
-  its years.
-- The choir refuses to take a direction back only if a later one would then leave nothing of a word
-  or grow one past 40 sounds, and the refusal rightly names such a direction, section and word. No
-  direction that's still in the score grows a word past 40 sounds.
-- A word gets a compound if, and only if, it's important and the change made it sound exactly like
-  an important word that's listed before it in that section.
-- The rival that's stored with a compound is such a word, and it keeps the form that they shared.
-  The prefix is the form that the stored helper, another word, had at that moment. The new compound
-  sounds like no other word of the section.
-- No section ever has two important words that sound the same, or an empty word. Every seed gives
-  words that are all different, and none empty. For the built-in vocabulary, that's checked when the
-  program starts.
-- The choir refuses a change if, and only if, it would leave nothing of some word or grow one past 40
-  sounds. The refusal says rightly which, and names the first such section of those addressed and its
-  first such word. A direction that's turned down earlier, as one that "could never alter a word",
-  would have left every word as it was. One that's turned down as matching "only a word of one
-  sound" matches no longer word, and any other whose sounds match a word of one sound matches a
-  longer one too. Every other direction is taken.
-- A seed, once it has been read, is taken if, and only if, the score is empty. The whole choir then
-  starts afresh from that seed's words, and who is being led stays as it was.
-- When a line is refused, for any reason, nothing has changed.
-- The form in which a word is sung is its root after its section's changes, in the order of the score.
+The proofs cover what the choir does with a sound change for some sections, a year to take back, or a
+seed. Reading those from your line, handing them to the choir and printing the reply are only tested.
 
-The proofs begin once a line has been read, and stop before anything is printed. They take as given
-which sounds are in each class, what each verb makes of a sound, which words are important and which
-helpers fit each. They don't say that the program never panics, or that it always finishes inventing
-a vocabulary.
+**Sound changes**
+- Each section that's given a change applies it to every word, at exactly the places that match: from
+  left to right, the longest first and with no overlap. `insert` fills each gap that fits, once. Each
+  place is judged by the word as it was. The other sections stay as they were.
+- A verb such as `raise` moves no sound more than one step. `turn` and `insert` add their new sounds
+  at most once for each sound or gap that the word had, and no other verb lengthens a word.
+- No direction grows an everyday word past 40 sounds, though a compound may. That stays so for the
+  rest of the score when a direction is taken back.
+
+**Collisions**
+- A word gets a compound if, and only if, it's important and the change made it sound exactly like
+  an important word that's listed before it in that section. Its history names such a rival, which
+  keeps the form that they shared.
+- A compound begins with its helper, another word, as that sounded at the time. The new compound
+  sounds like no other word of the section.
+- No section ever has an empty word, or two important words that sound the same.
+
+**Histories and the song**
+- Replaying a word's history from the founders' word gives each form that it records, and then the
+  present form. A direction only adds to a history.
+- A history's changes are just the directions that were given to that section and altered the word,
+  in the order of the score and with their years. That's still so after an undo.
+- The song has the founders' words after the section's changes, in the order of the score.
+
+**Taking a direction back**
+- Taking back a year removes just that year's direction from the score, and keeps the founders'
+  words. If no direction has that year, nothing changes.
+- A section's words and histories, compounds included, come of the founders' words and its own
+  directions in the score, and of nothing else. So a direction that's taken back leaves no trace. A
+  section that was never given it keeps every word, and only the years in its histories move.
+- The choir refuses only if a later direction would then leave nothing of a word or grow one past 40
+  sounds. The refusal rightly names such a direction, section and word.
+- A plain `undo` takes back the last direction, and is refused only if there's none. It's proved that
+  the last one can always be taken back. That a plain `undo` picks it is only tested.
+
+**Seeds**
+- A seed is taken if, and only if, the score is empty. The whole choir then starts afresh from that
+  seed's words, and who is being led stays as it was.
+- A seed's words are all different, and none is empty. For the built-in vocabulary, that's checked
+  when the program starts.
+
+**Refusals**
+- When a line is refused, for any reason, nothing has changed.
+- A direction is refused for just three reasons, and otherwise it's taken:
+  1. It could match only a word of one sound. Every such direction is refused, and no other is
+     refused for this reason.
+  2. It could never alter a word. That's true of each one that's refused for it, but that all of them
+     are caught is only tested.
+  3. It would leave nothing of some word, or grow one past 40 sounds. Every such direction is refused.
+     The refusal rightly says which harm, and names the first such section and its first such word.
+
+The proofs take as given which sounds are in each class, what each verb makes of a sound, which words
+are important and which helpers fit each. They don't say that the program never panics, or that it
+always finishes inventing a vocabulary.
 
 ## What's only tested
 - **Whole games,** against a separate model (src/games.tests). They're drawn with any seed, address
@@ -185,6 +195,5 @@ a vocabulary.
 - **The tables of classes and verbs,** sound by sound, against phonetic features
   (src/phonetics.tests). The model has its own list of important words.
 - That `undo` keeps who is being led, and that a refused one names the first direction in its way.
-- That the helper which goes into a compound is the one that NOTES.md describes, that no word of the
-  song is empty or grows past the limit, and that every direction which could never alter a word is
-  turned down.
+- That the helper which goes into a compound is the one that NOTES.md describes, and that no word of
+  the song is empty or grows past the limit.
