@@ -11,10 +11,10 @@ pub fn direction(line: Str) -> Change {
   (read_direction(edit phrase) catch e { panic("{e.message}") }) else panic("no verb")
 }
 
-// The replies to these lines, one after another.
+// The replies to these lines, one after another. A comment gets none.
 pub fn replies(lines: [Str]) -> Text {
   var session = Session()
-  lines.map(line => session.reply(line)).join("\n")
+  lines.map(line => session.reply(line)).filter(reply => not reply.is_empty()).join("\n")
 }
 
 // A generated change seldom matches a word, so most moves are ones that do, and often collide.
