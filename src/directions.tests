@@ -258,6 +258,9 @@ fn expect_read_back(change: Change) {
   } else {
     expect read(describe(change)) == spelled_out(change)
     expect letters_named(read(describe(change))) == letters_named(change)
+
+    // An older score has no brackets.
+    expect read(describe(change).replace("[", "").replace("]", "")) == spelled_out(change)
   }
 }
 
@@ -282,6 +285,7 @@ const few_lists: List<List<Run>> = [
   [[:classes([:vowel]), :sound(:a)]],
   [[:classes([:vowel]), :sound(:n), :sound(:a)]],
   [[:sound(:a), :classes([:high])], [:classes([:front, :vowel])]],
+  [[:sound(:a)], [:classes([:high, :vowel]), :sound(:k)]],
 ]
 
 fn few_sides() -> List<Side> {

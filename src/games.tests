@@ -188,7 +188,8 @@ fn Game.direct(edit self, line: Str, given: Direction) {
   }
 
   if not model.could_alter(given.change) {
-    expect reply.contains(" could never alter a word.")
+    end = " could never alter a word. \"sounds\" shows what each verb does.\n"
+    expect_worded(reply, "To ", given, end)
     return
   }
 

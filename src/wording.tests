@@ -40,7 +40,7 @@ fn unconditioned(command: Str) -> Change {
 
   stress = Stress.from_name(subject.cut(' ').0)
   nouns = if stress is none { subject } else { subject.cut(' ').1 else panic("no sounds") }
-  Change { action, targets: nouns.split_text(" and ").map(noun => run(noun)), stress }
+  Change { action, targets: listed(nouns.split_text(" and ")), stress }
 }
 
 // Takes one side's condition off the end of the text.
@@ -54,10 +54,22 @@ fn cut_side(text: Str, preposition: Str, edge: Str) -> (Str, Side) {
 
 // Reads "k or a voiced stop+i". An item has "a" just if it begins with a class.
 fn alternatives(text: Str) -> List<Run> {
-  text.split_text(" or ").map(item => {
-    named = run(item.trim_prefix("a "))
-    if item.starts_with("a ") != (named[0] is :classes(_)) { panic("the article is wrong") }
-    named
+  items = text.split_text(" or ")
+  runs = listed(items.map(item => item.trim_prefix("a ")))
+  for at, item in items {
+    if item.starts_with("a ") != (runs[at][0] is :classes(_)) { panic("the article is wrong") }
+  }
+
+  runs
+}
+
+// Beside a single sound or class, a "+" could be read as reaching across the list, so there a run
+// has to be in brackets. Nothing else may be.
+fn listed(items: [Str]) -> List<Run> {
+  has_single = items.any(item => not item.has('+'))
+  items.map(item => {
+    if not (has_single and item.has('+')) { return run(item) }
+    run(item.strip_prefix("[")?.strip_suffix("]") else panic("can't tell how far a + reaches"))
   })
 }
 
