@@ -65,6 +65,8 @@
 - "between labial and velar stops" shares no noun, since its two sides are two lists. It means after
   any labial and before a velar stop.
 - No article follows a "+", so "a" is always the vowel there. "+" joins sounds only in a direction.
+- A run takes one pair of brackets at most, with or without spaces on either side of each. Brackets
+  never part a run, so "labial [stop+u]" is refused.
 - The hint about "+" follows just the refusals that ask for a sound. In "drop e and ai" the list ends
   at "e", so the refusal asks for a condition, and has no hint.
 - `insert` names its sounds and then its conditions, and takes no "initial", "final" or stress.

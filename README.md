@@ -68,6 +68,14 @@ sounds side by side, in order, and may be an item of any list. The "+" is always
   needs a condition, as in `insert e at the start before s+stop`.
 - If a change would leave some word both longer than it was and longer than 40 sounds, the whole
   direction is refused. A compound may still pass 40.
+- A "+" never reaches across a list, so `before s+p, t or k` means sp, any t or any k. For sp, st
+  and sk, type `before s+p, s+t or s+k`.
+- To show that, a printed list that has both a run and a single sound or class puts each run in
+  square brackets, after any article or stress: "before [s+p] or t or k", "every unstressed [a+u] and
+  o", "after i or a [vowel+nasal]". Other lists have none. "at the start" and "at the end" aren't
+  items, and the two sides of "between" are two lists.
+- You may type brackets round any whole run, and they change nothing, so an old score needs none.
+  Other brackets are refused, as in `[k]`, `s+[p+t]`, `[s+p, t]` and `[a vowel+nasal]`.
 
 ### Sharing a noun
 "labial and velar stops" are two kinds of stop. The describing words are high, mid, low, front, back,

@@ -15,6 +15,7 @@ pub fn read_direction(edit phrase: Phrase) -> Change? {
 
   phrase.advance()
   phrase.split_at_plus()
+  phrase.drop_brackets(is_one_item)
   if verb == "insert" { return read_insertion(edit phrase) }
 
   skip_article(edit phrase)
@@ -242,6 +243,13 @@ fn read_item(edit phrase: Phrase) -> Item {
 
 fn is_plural(word: Str) -> Bool { class_named(word) is some(class) and word != class.name }
 
+// Says whether two words that stand side by side belong to one item of a list.
+fn is_one_item(word: Str, next: Str) -> Bool {
+  word == "+"
+    or next == "+"
+    or (Class.from_name(word) is not none and class_named(next) is not none)
+}
+
 fn read_pattern(edit phrase: Phrase) -> Pattern {
   if Sound.named(phrase.peek()) is some(sound) {
     phrase.advance()
@@ -269,8 +277,7 @@ fn read_pattern(edit phrase: Phrase) -> Pattern {
 
 pub fn describe(change: Change) -> Text {
   stress: Text = if change.stress is some(kind) { "{kind.name} " } else { "" }
-  nouns = kept_apart(change.targets).map(run => noun(run))
-  targets = "every {stress}{nouns.join(" and ")}"
+  targets = "every {stress}{listed_nouns(change.targets).join(" and ")}"
   command = match change.action {
     :shift(verb) => "{verb.name} {targets}"
     :turn_into(sounds) => "turn {targets} into {joined(sounds)}"
@@ -301,9 +308,19 @@ fn describe_side(side: Side, preposition: Str, edge: Str) -> Text {
 }
 
 fn alternatives(side: Side) -> Text {
-  kept_apart(side.runs)
-    .map(run => if run[0] is :classes(_) { "a {noun(run)}" } else { noun(run) })
-    .join(" or ")
+  var nouns = listed_nouns(side.runs)
+  for at, run in side.runs {
+    if run[0] is :classes(_) { nouns[at] = "a {nouns[at]}" }
+  }
+
+  nouns.join(" or ")
+}
+
+// Beside a single sound or class, a run is put in brackets, since "s+p or t" could pass for sp or
+// st.
+fn listed_nouns(list: [Run]) -> List<Text> {
+  has_single = list.any(run => run.size == 1)
+  kept_apart(list).map(run => if has_single and run.size > 1 { "[{noun(run)}]" } else { noun(run) })
 }
 
 // Puts "vowel" or "consonant" after each item that would otherwise be read back as borrowing.

@@ -101,6 +101,55 @@ test "a run that isn't clear is refused with the reason" {
     == "The choir has no such sound as \"unstressed k+a\". Only a vowel is stressed or unstressed."
 }
 
+test "brackets round a whole run change nothing, and any others are refused" {
+  line = each(
+    "turn unstressed [a+u], o and [high vowel+n+a] into [t+s] after i or a [vowel+velar nasal]",
+    "drop [s+voiceless stops] and labial and [velar stop+u] between [a+i] a k and [k+a] or vowels",
+    "insert [a+y] at the start before [s+p] [s+t] or at the end",
+  )
+  marked = line.replace("+", " + ").replace(",", " ,").words().list()
+  words = marked.map(word => "{word.trim_prefix("[").trim_suffix("]")}")
+  plain = read(words.join(" "))
+  expect read(line) == plain
+
+  for first in 1..words.size {
+    for end in first + 1..=words.size {
+      inside = marked[first..end].join(" ")
+      is_whole_run = inside.starts_with("[") and inside.ends_with("]") and inside.count("[") == 1
+      for space in ["", " "] {
+        bracketed = "[{space}{words[first..end].join(" ")}{space}]"
+        typed = "{words[..first].join(" ")} {bracketed} {words[end..].join(" ")}"
+        if is_whole_run {
+          expect read(typed) == plain
+        } else {
+          expect read(typed) fails Unclear { .. }
+        }
+      }
+    }
+  }
+}
+
+test "brackets that don't pair off round one run are refused" {
+  list = each(
+    "[s+p",
+    "s+p]",
+    "]s+p[",
+    "[[s+p]]",
+    "[s]+[p]",
+    "[s+[p+t]]",
+    "[s+p]+[t+k]",
+    "[] s+p",
+    "[s+]",
+    "[+nasal]",
+    "[s+voiceless] [stop+u]",
+    "(s+p)",
+  )
+  expect read("drop {list}") fails Unclear { .. }
+}
+
+expect heard("drop [k]").ends_with("but found \"[k]\".")
+expect heard("drop h before[s+p][s+t],k") == "drop every h before [s+p] or [s+t] or k"
+
 const hint: Text = "\nJoin sounds with \"+\", as in a+i."
 
 test "a word of two or three letters gets a hint wherever a sound is expected" {

@@ -37,6 +37,25 @@ pub fn Phrase.split_at_plus(edit self) {
   }
 }
 
+// Drops the square brackets round each whole run that's still ahead. Any others stay in their
+// words, which nothing then understands. `is_one_item` says whether two neighbors belong together.
+pub fn Phrase.drop_brackets(edit self, is_one_item: fn(Str, Str) -> Bool) {
+  if not @words[@at..].any(word => word.has('[')) { return }
+
+  // Each bracket goes with the word that's inside it.
+  text = @words.split_off(@at).join(" ").replace("[ ", "[").replace(" ]", "]")
+  typed = text.replace("[", " [").replace("]", "] ").words().map(word => "{word}")
+  bare = typed.map(word => "{word.trim_prefix("[").trim_suffix("]")}")
+  var start: Size = 0
+  for last in 0..bare.size {
+    if bare.get(last + 1) is some(next) and is_one_item(bare[last], next) { continue }
+    item = bare[start..last + 1]
+    is_bracketed_run = item.has("+") and typed[start..last + 1].join(" ") == "[{item.join(" ")}]"
+    @words.extend(if is_bracketed_run { item } else { typed[start..last + 1] })
+    start = last + 1
+  }
+}
+
 pub fn Phrase.is_finished(self) -> Bool { @at >= @words.size }
 
 // Returns a word that hasn't been read yet, or "" if the line ends before it.

@@ -34,7 +34,7 @@ test "a run is a target or a condition, and shares no noun" {
       the old say    ne pan mel namut
       the young say  ne pan mel nam
 
-    Year 200. You teach the whole choir to soften every labial and velar stop+u.
+    Year 200. You teach the whole choir to soften every labial and [velar stop+u].
     It alters 12 words:
       father  aba > ava    friend  taku > taxu      stranger  tagu > taɣu
       bread   pan > fan    stone   kumpan > xumfan  fish      lipo > lifo
@@ -48,14 +48,14 @@ test "a run is a target or a condition, and shares no noun" {
       year 0    panu    the founders' word for "stone"
       year 100  pan     drop every unstressed vowel after a+n at the end
       year 100  kumpan  put kum ("hill") in front, to tell it from "bread"
-      year 200  xumfan  soften every labial and velar stop+u
+      year 200  xumfan  soften every labial and [velar stop+u]
       Today we say xumfan, "hill-stone".
 
     # The score: 4 directions so far.
     whole choir: front every back vowel before a consonant+i  # year 50
     whole choir: drop every unstressed vowel after a+n at the end  # year 100
     whole choir: drop every unstressed vowel+stop  # year 150
-    whole choir: soften every labial and velar stop+u  # year 200
+    whole choir: soften every labial and [velar stop+u]  # year 200
 
     """
 }
@@ -139,14 +139,14 @@ test "the leftmost match wins, and then the longest" {
       the old say    ne kum faaa suli kelu
       the young say  ne kum foa suli kelu
 
-    Year 150. You teach the whole choir to turn every n and n+d into r after i.
+    Year 150. You teach the whole choir to turn every n and [n+d] into r after i.
     It alters 2 words:
       sun  sina > sira  river  rinda > rira
     Overheard: "A stranger is coming by the river road."
       the old say    tagu rinda wan welo
       the young say  tagu rira wan welo
 
-    Year 200. You teach the whole choir to turn every s and s+k into h before k.
+    Year 200. You teach the whole choir to turn every s and [s+k] into h before k.
     It alters 2 words:
       star  eski > ehki  ash  aska > ahka
     Overheard: "The old dog sleeps in the fire's ashes."
@@ -168,7 +168,7 @@ test "the leftmost match wins, and then the longest" {
 
     Ivo recounts it for the whole choir:
       year 0    rinda  the founders' word for "river"
-      year 150  rira   turn every n and n+d into r after i
+      year 150  rira   turn every n and [n+d] into r after i
       Today we say rira, "river".
 
     """

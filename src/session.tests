@@ -376,7 +376,7 @@ const jumble: List<Text> = [
   "raise", "drop", "turn", "into", "a", "n", "every", "vowel", "voiceless", "stops", "final",
   "unstressed", "before", "after", "between", "and", "or", ",", "at", "end", "of", "altos", "mira",
   "all", "lead", "history", "moon", "sing", "talk", "words", "undo", "dialects", "help", "ask",
-  "to", "seed", "7", "labial", "+", "a+n", "swap", "insert", "year", "50",
+  "to", "seed", "7", "labial", "+", "a+n", "swap", "insert", "year", "50", "[", "]", "[s+k]",
 ]
 
 test "any jumble of known words gets whole lines in reply" (lines: List<List<u8>>) {
