@@ -184,3 +184,61 @@ test "a score is read with or without its brackets" {
 
     """
 }
+
+test "a linguist's marks are refused in a direction" {
+  lines: List<Str> = [
+    "drop e#",
+    "drop e #",
+    "altos: turn e: into i",
+    "turn a into o:",
+    "drop h before !a",
+    "drop s before t?+a",
+    "drop e before consonant*+i#",
+    "#drop e",
+    "basses: drop h!",
+    "turn a+u into o? # why not: V+V* > V!",
+    "history sun*",
+    "score",
+  ]
+  expect replies(lines) == """
+    The choir doesn't know the mark "#". Say it in words.
+
+    The choir doesn't know the mark "#". Say it in words.
+
+    The choir doesn't know the mark ":". Say it in words.
+
+    The choir doesn't know the mark ":". Say it in words.
+
+    The choir doesn't know the mark "!". Say it in words.
+
+    The choir doesn't know the mark "?". Say it in words.
+
+    The choir doesn't know the mark "*". Say it in words.
+
+    Year 50. You teach the basses to drop every h.
+    It alters 3 words:
+      dog  huro > uro  weep  yahi > yai  cold  hil > il
+    Bruna complains: "They said to let the dog in. We used to have sheep!"
+      Both dog and wolf are uro, so they coin goruro, "tree-wolf".
+    Overheard: "A wolf is stealing Father's fish!"
+      the old say    uro aba lipo dumi
+      the young say  goruro aba lipo dumi
+    The choir speaks 2 dialects: sopranos+altos+tenors, basses.
+
+    Year 100. You teach the whole choir to turn every a+u into o.
+    It alters 1 word:
+      wind  fau > fo
+    Overheard: "You hear the hill wind in the reeds."
+      the old say    ne kum fau suli kelu
+      the young say  ne kum fo suli kelu
+
+    Noor recounts it for the whole choir:
+      year 0  sina  the founders' word for "sun"
+      Today we say sina, "sun".
+
+    # The score: 2 directions so far.
+    basses: drop every h  # year 50
+    whole choir: turn every a+u into o  # year 100
+
+    """
+}
