@@ -67,6 +67,9 @@
 - No article follows a "+", so "a" is always the vowel there. "+" joins sounds only in a direction.
 - A run takes one pair of brackets at most, with or without spaces on either side of each. Brackets
   never part a run, so "labial [stop+u]" is refused.
+- Periods and double quotes are ignored in a direction, so they may follow its closing "!" or "?", of
+  which there may be several. A tab counts as a space beside a "#". In "drop h! #why" there's no
+  comment, so the "!" doesn't end the direction, and is the mark that's named.
 - The hint about "+" follows just the refusals that ask for a sound. In "drop e and ai" the list ends
   at "e", so the refusal asks for a condition, and has no hint.
 - `insert` names its sounds and then its conditions, and takes no "initial", "final" or stress.

@@ -43,6 +43,11 @@ A direction is a verb, the sounds to change, and where. Names before it address 
 - All the conditions that you name have to hold. Each reply says how the direction was understood.
 - A direction that could match only a word of one sound, as "at the start and at the end" would, is
   refused, even in an old score. For either end, give two directions.
+- From its verb on, a direction with any of `# : * ! ?` is refused, and the reply names the first. So
+  say `drop e at the end`, and not `drop e#`. There are two exceptions. "!" and "?" may end a
+  direction. A "#" with a space on each side, and more text after it, begins a comment, which may
+  hold anything.
+- Before the verb and in a request, those marks are ignored, and any "#" begins a comment.
 
 ### Runs of sounds
 A run is any number of sounds or classes joined by "+", with or without spaces. It matches those

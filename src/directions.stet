@@ -2,6 +2,7 @@
 // them so that they can be read again.
 import unicode
 import ./changes { Action, Change, Classes, Pattern, Run, Side, Sounds, Stress, Verb }
+import ./notation { refuse_shorthand }
 import ./phrases { Phrase, Unclear }
 import ./sounds { Class, Sound }
 
@@ -14,6 +15,7 @@ pub fn read_direction(edit phrase: Phrase) -> Change? {
   }
 
   phrase.advance()
+  refuse_shorthand(phrase.rest_as_typed())
   phrase.split_at_plus()
   phrase.drop_brackets(is_one_item)
   if verb == "insert" { return read_insertion(edit phrase) }

@@ -5,15 +5,20 @@ import unicode
 // Why a line wasn't understood, in words for the conductor.
 pub data Unclear { message: Text }
 
-pub type Phrase { words: List<Text>, at: Size = 0 }
+pub type Phrase { line: Text, words: List<Text>, at: Size = 0 }
 
 // Ignores case, most punctuation and whatever follows a #. A comma counts as a word. A point
 // before a digit is kept, so that ".5" isn't taken for 5.
 pub fn Phrase.new(line: Str) -> Phrase {
-  var text = unicode.lower(line.cut('#').0).replace(",", " , ")
+  words = spaced_words(unicode.lower(line)).words().map(word => printf.replace_control_chars(word))
+  Phrase { line, words }
+}
+
+fn spaced_words(line: Str) -> Text {
+  var text = line.cut('#').0.replace(",", " , ")
   for mark in [":", "!", "?", "\"", "*"] { text = text.replace(mark, " ") }
 
-  Phrase { words: without_periods(text).words().map(word => printf.replace_control_chars(word)) }
+  without_periods(text)
 }
 
 fn without_periods(text: Str) -> Text {
@@ -27,6 +32,18 @@ fn without_periods(text: Str) -> Text {
   }
 
   kept
+}
+
+// Returns all that was typed after the words that have been read, with nothing ignored. It counts
+// those as they were typed, so call it before any "+" has been split off and read.
+pub fn Phrase.rest_as_typed(self) -> Str {
+  var rest: Str = @line
+  text = spaced_words(@line)
+  for word in text.words().list()[..@at] {
+    rest = rest.cut_text(word).1 else panic("each word is a part of the line")
+  }
+
+  rest
 }
 
 // Makes a word of each "+" that's still ahead. That's not for every line, since "+5" is a seed.
