@@ -242,3 +242,59 @@ test "a linguist's marks are refused in a direction" {
 
     """
 }
+
+test "\"a\" before a consonant is refused where it could be an article" {
+  lines: List<Str> = [
+    "drop a t k",
+    "turn a w into o",
+    "turn o into a w",
+    "drop s before a sh",
+    "insert a h at the start",
+    "drop s before e a k",
+    "undo",
+    "drop h before a, i",
+    "raise o before a nasal",
+    "score",
+  ]
+  expect replies(lines) == """
+    Is "a t" one sound or two? Leave out "a", or put a comma or "+" between them.
+
+    Is "a w" one sound or two? Leave out "a", or put a comma or "+" between them.
+
+    Is "a w" one sound or two? Leave out "a", or put a comma or "+" between them.
+
+    Is "a sh" one sound or two? Leave out "a", or put a comma or "+" between them.
+
+    Is "a h" one sound or two? Leave out "a", or put a comma or "+" between them.
+
+    Year 50. You teach the whole choir to drop every s before e or a or k.
+    It alters 4 words:
+      moon  sena > ena  star  eski > eki  ash  aska > aka  heart  sem > em
+    Overheard: "We can see the moon and the stars."
+      the old say    mi sena eski ikte
+      the young say  mi ena eki ikte
+
+    It's the year 0 again. You never taught the whole choir to drop every s before e or a or k.
+
+    Year 50. You teach the whole choir to drop every h before a or i.
+    It alters 2 words:
+      weep  yahi > yai  cold  hil > il
+    Overheard: "The cold night sky is weeping."
+      the old say    hil tiru an yahi
+      the young say  il tiru an yai
+
+    Year 100. You teach the whole choir to raise every o before a nasal.
+    It alters 2 words:
+      give  domi > dumi  mouth  om > um
+    Noor complains: "I only said thank you for the goat, and now there's a trial!"
+      Both give and steal are dumi, so they coin tirudumi, "night-steal".
+    Overheard: "A wolf is stealing Father's fish!"
+      the old say    uro aba lipo dumi
+      the young say  uro aba lipo tirudumi
+
+    # The score: 2 directions so far.
+    whole choir: drop every h before a or i  # year 50
+    whole choir: raise every o before a nasal  # year 100
+
+    """
+}
