@@ -1,6 +1,7 @@
 import ./drawn { Drawn }
 import ./lists { letters_of, meant, spelled_out }
 import ./model
+import ./phonetics
 import ./wording { meaning_of }
 
 fn read(line: Str) -> Change {
@@ -236,6 +237,56 @@ test "words side by side are a list of single sounds or one kind of sound, or el
   for count in 1..=terms.size {
     line = "{start} {terms[..count].map(term => term.word).join(" ")}"
     expect last_list(line) == meant_by(terms[..count])
+  }
+}
+
+// The letters of the single sounds that the change names, in any of its parts.
+fn sounds_named(change: Change) -> List<Text> {
+  patterns = (change.targets + change.left.runs + change.right.runs).flatten()
+  listed = patterns.filter_map(pattern => if pattern is :sound(sound) { some(sound) } else { none })
+  added: List<Sound> = match change.action {
+    :turn_into(sounds) | :insert(sounds) => sounds
+    else => []
+  }
+
+  (listed + added).map(sound => "{sound.letter}").sorted()
+}
+
+test "no sound that's typed is left out, and just an \"a\" that could be an article is asked about" {
+  // Each frame has one sound of its own, which is e.
+  (frame, is_list, takes_article) = each(
+    ("drop _ after e", true, true),
+    ("drop e, _", true, true),
+    ("drop e and _", true, true),
+    ("turn _ into e", true, true),
+    ("drop _+e", true, true),
+    ("drop e after _", true, true),
+    ("drop e before nasals or _", true, true),
+    ("drop e between _ and stops", true, true),
+    ("drop e between stops and _", true, true),
+    ("insert e before _", true, true),
+    ("turn e into _", false, true),
+    ("insert _ after e", false, true),
+    ("drop every _ after e", true, false),
+    ("drop final _ after e", true, false),
+    ("drop e _", true, false),
+    ("drop e+_", true, false),
+  )
+  for first in phonetics.typed.keys() {
+    for second, name in phonetics.typed {
+      for pair in ["{first} {second}", "{first} {name}"] {
+        line = frame.replace("_", pair)
+        if takes_article and first == "a" and phonetics.is_in("consonant", second) {
+          expect heard(line)
+            == "Is \"{pair}\" one sound or two? Leave out \"a\", or put a comma or \"+\" between them."
+        } else if is_list {
+          typed: List<Text> = ["e", first, second]
+          expect sounds_named(read(line)) == typed.sorted()
+        } else {
+          expect read(line) fails Unclear { .. }
+        }
+      }
+    }
   }
 }
 
