@@ -74,8 +74,8 @@
   at "e", so the refusal asks for a condition, and has no hint.
 - `insert` names its sounds and then its conditions, and takes no "initial", "final" or stress.
   "everywhere" isn't a condition.
-- "a" is an article before a consonant, so "before a t k" leaves the vowel out, and it takes "drop a,
-  h" to drop both. Before a vowel it's the vowel, so "before a u" means "before a or u".
+- Before a vowel, "a" is the vowel, so "before a u" means "before a or u". In "drop a final h" it's an
+  article.
 - "stressed", "unstressed", "initial" and "final" apply to the whole list that follows. Only vowels
   have stress, so "drop unstressed vowels and h" is refused, and takes two directions.
 - Two items may be listed with nothing between them only where single sounds meet, as in "p t k".

@@ -40,6 +40,10 @@ A direction is a verb, the sounds to change, and where. Names before it address 
   changes a sound twice, or feeds on its own results.
 - A word's first vowel is stressed, and the others are unstressed. That goes for compounds too.
 - Name a sound without its class: "drop h", not "drop the consonant h".
+- "a" before a consonant's letter or typed name, as in `drop a t k` or `turn o into a w`, could be an
+  article or the vowel, so it's refused. Leave it out, or put a comma or "+" between them. It's still
+  an article in "a nasal". It's the vowel right after a sound, a "+", another article, a stress,
+  "initial" or "final", as in "e a k" and "every a k".
 - All the conditions that you name have to hold. Each reply says how the direction was understood.
 - A direction that could match only a word of one sound, as "at the start and at the end" would, is
   refused, even in an old score. For either end, give two directions.

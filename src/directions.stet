@@ -219,17 +219,22 @@ fn starts_pattern(word: Str) -> Bool {
 
 fn is_position(word: Str) -> Bool { word is "stressed" | "unstressed" | "initial" | "final" }
 
-// "a" is an article in "a nasal" and "before a k", but it's the vowel in "every a" and "e a k".
+// "a" is an article in "a nasal", but it's the vowel in "every a" and "e a k". In "before a k" it
+// could be either.
 fn skip_article(edit phrase: Phrase) {
   next = phrase.peek(1)
   last = phrase.previous()
   is_in_list = articles.has(last) or is_position(last) or Sound.named(last) is not none
-  is_before_noun = Class.from_name(next) is not none
-    or is_position(next)
-    or (Sound.named(next) is some(sound) and Class.consonant.has(sound))
-  if articles.has(phrase.peek()) or (phrase.peek() == "a" and is_before_noun and not is_in_list) {
-    phrase.advance()
+  may_be_article = phrase.peek() == "a" and not is_in_list
+  if may_be_article and Sound.named(next) is some(sound) and Class.consonant.has(sound) {
+    fail Unclear {
+      message: "Is \"a {next}\" one sound or two? Leave out \"a\", or put a comma or \"+\" between "
+        + "them.",
+    }
   }
+
+  is_before_noun = Class.from_name(next) is not none or is_position(next)
+  if articles.has(phrase.peek()) or (may_be_article and is_before_noun) { phrase.advance() }
 }
 
 fn class_named(word: Str) -> Class? {

@@ -36,10 +36,12 @@ test "a direction can be worded in several ways" {
 test "\"a\" is told from the vowel a" {
   expect heard("raise a before a nasal") == "raise every a before a nasal"
   expect heard("drop h before a") == "drop every h before a"
-  expect heard("drop h before a k") == "drop every h before k"
+  expect heard("drop h before a k").starts_with("Is \"a k\" one sound or two?")
   expect heard("drop e a h") == "drop every e and a and h"
   expect heard("drop final a h") == "drop every a and h at the end"
-  expect heard("front a t before a k") == "front every t before k"
+  expect heard("front a t before a k").starts_with("Is \"a t\" one sound or two?")
+  expect heard("turn k into a [t+s]").starts_with("Is \"a t\" one sound or two?")
+  expect heard("drop a final h") == "drop every h at the end"
   expect heard("drop h before a, k") == "drop every h before a or k"
   expect heard("turn a e o into a after k") == "turn every a and e and o into a after k"
 }
@@ -83,9 +85,9 @@ test "a run is read with or without spaces, and printed without" {
   expect heard("front back vowels before consonant+i")
     == "front every back vowel before a consonant+i"
   expect heard("drop h between vowel+s") == "drop every h between a vowel+s and a vowel+s"
-  expect heard("turn k to a t + sh before i") == "turn every k into t+š before i"
+  expect heard("turn k to t + sh before i") == "turn every k into t+š before i"
   expect heard("drop a+i a+u") == "drop every a+i and a+u"
-  expect heard("drop h before a k+a or a + k") == "drop every h before k+a or a+k"
+  expect heard("drop h before k+a or a + k") == "drop every h before k+a or a+k"
 }
 
 test "a run that isn't clear is refused with the reason" {
@@ -188,7 +190,7 @@ test "a swap is refused unless every item is a run of two" {
 }
 
 test "an insertion names its sounds, and then says where" {
-  expect heard("insert a b between m and r") == "insert b between m and r"
+  expect heard("insert an m between m and r") == "insert m between m and r"
   expect heard("insert a before s + stop, at the start") == "insert a at the start before s+stop"
   expect heard("insert a + y after a vowel+stop") == "insert a+y after a vowel+stop"
   expect heard(each("insert e", "insert e everywhere"))
