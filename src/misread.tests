@@ -298,3 +298,35 @@ test "\"a\" before a consonant is refused where it could be an article" {
 
     """
 }
+
+test "a word of one capital letter is refused in a direction" {
+  lines: List<Str> = [
+    "raise vowels before N",
+    "voice s between V and V",
+    "front u before C+i",
+    "altos: drop s+K",
+    "Basses: Turn s into SH Before k  # S",
+    "score",
+  ]
+  expect replies(lines) == """
+    Is "N" a sound or a class? Type a sound in small letters, and a class by its name.
+
+    Is "V" a sound or a class? Type a sound in small letters, and a class by its name.
+
+    Is "C" a sound or a class? Type a sound in small letters, and a class by its name.
+
+    Is "K" a sound or a class? Type a sound in small letters, and a class by its name.
+
+    Year 50. You teach the basses to turn every s into š before k.
+    It alters 2 words:
+      star  eski > eški  ash  aska > aška
+    Overheard: "We can see the moon and the stars."
+      the old say    mi sena eski ikte
+      the young say  mi sena eški ikte
+    The choir speaks 2 dialects: sopranos+altos+tenors, basses.
+
+    # The score: 1 direction so far.
+    basses: turn every s into š before k  # year 50
+
+    """
+}
