@@ -1,6 +1,8 @@
 // Whatever is typed into a direction has to be understood or refused, and never passed over.
+import unicode
 import ./directions { describe }
 import ./drawn { Dense }
+import ./phonetics
 import ./session { Session }
 
 const addresses: List<Text> = ["", "altos: ", "Mira! Orso? *", "ASK the basses to \""]
@@ -72,4 +74,46 @@ test "marks are ignored in a request, and before a direction's verb" {
     ("AS\u{212a} altos: to: drop h", "altos drop h"),
   )
   expect reply_to(marked) == reply_to(plain)
+}
+
+fn unclear_capital(letter: Str) -> Text {
+  "Is \"{letter}\" a sound or a class? Type a sound in small letters, and a class by its name.\n"
+}
+
+test "no capital letter is taken for a sound, wherever it stands" {
+  frame = each(
+    "drop _",
+    "Altos:drop \"_\".",
+    "drop e,_,k!",
+    "drop s+_+t # X",
+    "drop h before[_+t]or[s+Z]",
+    "drop h before [s+_]",
+    "turn e into _?",
+    "insert\t_\tat the end",
+    "drop h before _ nasal",
+  )
+  others: List<Text> = ["c", "q", "é"]
+  for letter in phonetics.typed.keys() + others {
+    capital = unicode.upper(letter)
+    var session = Session()
+    expect session.reply(frame.replace("_", capital)) == unclear_capital(capital)
+    expect session == Session()
+  }
+}
+
+test "capitals change nothing in a longer word, and are refused in a word of one letter" (
+  drawn: Dense,
+) {
+  line = describe(drawn.change())
+  words = line.replace("+", " + ").replace("[", "[ ").replace("]", " ]").words().list()
+  for at, word in words {
+    capitals = word.upper_ascii()
+    reply = reply_to("{words[..at].join(" ")} {capitals} {words[at + 1..].join(" ")}")
+    expect reply
+      == if word.size == 1 and word[0].is_letter() {
+        unclear_capital(capitals)
+      } else {
+        reply_to(line)
+      }
+  }
 }
