@@ -44,6 +44,9 @@ A direction is a verb, the sounds to change, and where. Names before it address 
   article or the vowel, so it's refused. Leave it out, or put a comma or "+" between them. It's still
   an article in "a nasal". It's the vowel right after a sound, a "+", another article, a stress,
   "initial" or "final", as in "e a k" and "every a k".
+- A word that's one capital letter, as in `before N` or `C+i`, is refused, and the reply names the
+  first. That goes for the article "A" too. Type a sound in small letters, and a class by its name.
+  Longer words, such as "SH", and comments may have capitals.
 - All the conditions that you name have to hold. Each reply says how the direction was understood.
 - A direction that could match only a word of one sound, as "at the start and at the end" would, is
   refused, even in an old score. For either end, give two directions.

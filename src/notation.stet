@@ -1,11 +1,14 @@
-// A linguist's shorthand, as in "e#" or "e:". A phrase's words leave it out, so a direction that
-// has any is refused, or it would be obeyed as something else.
+// A linguist's shorthand, as in "e#" or "before N". A phrase's words have no marks or capitals, so
+// a direction with such shorthand is refused, or it would be obeyed as something else.
+import unicode
 import ./phrases { Unclear }
 
 const marks = ascii_set("#:*!?")
 
 // Periods and quotes are ignored everywhere, so they may follow a closing "!" or "?".
 const closing = ascii_set("!?.\" \t\r\n\u{c}")
+
+const between_words = ascii_set("+[],.\" \t\r\n\u{c}")
 
 // `typed` is all that follows the direction's verb.
 pub fn refuse_shorthand(typed: Str) {
@@ -15,6 +18,17 @@ pub fn refuse_shorthand(typed: Str) {
       message: "The choir doesn't know the mark \"{Char(direction[at])}\". Say it in words.",
     }
   }
+
+  if direction.split_in(between_words).first_where(word => is_one_capital(word)) is some(letter) {
+    fail Unclear {
+      message: "Is \"{letter}\" a sound or a class? Type a sound in small letters, and a class by its "
+        + "name.",
+    }
+  }
+}
+
+fn is_one_capital(word: Str) -> Bool {
+  word.char_count() == 1 and word.chars.all(char => unicode.is_upper(char))
 }
 
 // Here a "#" begins a comment only with a space on each side, and more text after it.

@@ -117,3 +117,5 @@ test "capitals change nothing in a longer word, and are refused in a word of one
       }
   }
 }
+
+expect reply_to("history N") == reply_to("history n")
