@@ -174,8 +174,9 @@ seed. Reading those from your line, handing them to the choir and printing the r
   section that was never given it keeps every word, and only the years in its histories move.
 - The choir refuses only if a later direction would then leave nothing of a word or grow one past 40
   sounds. The refusal rightly names such a direction, section and word.
-- A plain `undo` takes back the last direction, and is refused only if there's none. It's proved that
-  the last one can always be taken back. That a plain `undo` picks it is only tested.
+- A plain `undo`, whoever is addressed, takes back just the last direction, and is refused only if
+  there's none. That's proved of the function that the program gives each line to. Splitting the line
+  into words and finding where its address ends are only tested.
 
 **Seeds**
 - A seed is taken if, and only if, the score is empty. The whole choir then starts afresh from that

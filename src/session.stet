@@ -32,6 +32,15 @@ pub fn Session.new(seed: Int? = none) -> Session {
 
 // Returns whole lines, or nothing for a blank line or a comment.
 pub fn Session.reply(edit self, line: Str) -> Text {
+  // A plain undo takes just the last direction off the score, unless there's none.
+  claim if is_plain_undo(Phrase(line)) {
+    if (old @choir).score.is_empty() {
+      identical(self, old self)
+    } else {
+      @choir.score == (old @choir).score[..(old @choir).score.size - 1]
+    }
+  }
+
   var phrase = Phrase(line)
   if phrase.is_finished() { return "" }
 
@@ -82,9 +91,13 @@ fn Session.obey(edit self, edit phrase: Phrase) -> Text {
       and @seed is some(number)
       and @choir == Choir(invent_roots(number)))
 
-  _ = phrase.accept(["ask", "tell"])
-  audience = read_audience(edit phrase) else Audience { sections: @led }
-  _ = phrase.accept([",", "to"])
+  // A plain undo is refused only if the score is empty, and takes just the last direction off it.
+  claim if is_plain_undo(old phrase) {
+    fails == (old @choir).score.is_empty()
+      and (fails or @choir.score == (old @choir).score[..(old @choir).score.size - 1])
+  }
+
+  audience = read_address(edit phrase) else Audience { sections: @led }
   if read_direction(edit phrase) is some(change) {
     return conduct(edit @choir, audience.sections, change)
   }
@@ -137,6 +150,22 @@ fn Session.obey(edit self, edit phrase: Phrase) -> Text {
     }
     else => fail Unclear { message: "The choir doesn't know \"{command}\". Try \"help\"." }
   }
+}
+
+// Reads the start of a line, such as "ask Mira to", and returns whom it names, if anyone.
+fn read_address(edit phrase: Phrase) -> Audience? {
+  _ = phrase.accept(["ask", "tell"])
+  audience = read_audience(edit phrase)
+  _ = phrase.accept([",", "to"])
+  audience
+}
+
+// After any address, the line's only word is "undo".
+spec fn is_plain_undo(line: Phrase) -> Bool {
+  if line.is_finished() { return false }
+  var phrase = line
+  _ = read_address(edit phrase) catch _ { return false }
+  phrase.accept(["undo"]) and phrase.is_finished()
 }
 
 // The score's directions were given to the old words, so a seed has to come before them all.
@@ -196,20 +225,6 @@ fn conduct(edit choir: Choir, sections: [Section], change: Change) -> Text {
   choir.conduct(direction)
   groups = choir.by_dialect(Section.all)
   news.report(choir, direction) + if groups == groups_before { "" } else { survey.headline(groups) }
-}
-
-fn undo_last(edit choir: Choir) -> Text {
-  // It's refused only if the score is empty, and takes just the last direction off it.
-  claim fails == (old choir).score.is_empty()
-  claim if succeeds {
-    choir.score == (old choir).score[..(old choir).score.size - 1]
-  }
-
-  if choir.score.is_empty() {
-    fail Unclear { message: "There's no direction to take back." }
-  }
-
-  undo(edit choir, choir.year())
 }
 
 fn undo(edit choir: Choir, year: Int) -> Text {

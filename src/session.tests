@@ -272,6 +272,12 @@ expect play(["drop z", "altos: drop h", "undo"])
 
 expect play(["undo"]) == "There's no direction to take back.\n"
 
+test "the claims about a plain undo cover the ways to type one" {
+  plain = Phrase(each("undo", " Undo.", "altos: undo!", "ask Mira and Tam to undo"))
+  other = Phrase(each("", "undo year 50", "undo 50", "history undo"))
+  claim is_plain_undo(plain) and not is_plain_undo(other)
+}
+
 test "a year is read as a seed is" {
   for number in ["", "x", "1e3", "50.0", ".5", "1,000", "50 50", "9223372036854775808"] {
     expect play(["drop h", "undo year {number}"]) == play(["seed {number}"])
