@@ -32,9 +32,10 @@ pub fn Session.new(seed: Int? = none) -> Session {
 
 // Returns whole lines, or nothing for a blank line or a comment.
 pub fn Session.reply(edit self, line: Str) -> Text {
-  // A plain undo takes just the last direction off the score, unless there's none.
+  // A plain undo takes just the last direction off the score, unless there's none, or there's a
+  // comment that might name another.
   claim if is_plain_undo(Phrase(line)) {
-    if (old @choir).score.is_empty() {
+    if (old @choir).score.is_empty() or line.has('#') {
       identical(self, old self)
     } else {
       @choir.score == (old @choir).score[..(old @choir).score.size - 1]

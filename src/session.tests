@@ -272,6 +272,20 @@ expect play(["drop z", "altos: drop h", "undo"])
 
 expect play(["undo"]) == "There's no direction to take back.\n"
 
+test "nothing that's typed after a plain undo is passed over as a comment" (
+  has_direction: Bool,
+  comment: Text,
+) {
+  var session = Session()
+  if has_direction { _ = session.reply("drop h") }
+  before = copy session
+  for start in ["undo#", "undo # ", "Undo! #", "ask the altos to undo.\t#"] {
+    expect session.reply(start + comment)
+      == "A plain \"undo\" takes no comment. To name a direction, type as in \"undo year 100\".\n"
+    expect session == before
+  }
+}
+
 test "the claims about a plain undo cover the ways to type one" {
   plain = Phrase(each("undo", " Undo.", "altos: undo!", "ask Mira and Tam to undo"))
   other = Phrase(each("", "undo year 50", "undo 50", "history undo"))
