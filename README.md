@@ -54,7 +54,8 @@ A direction is a verb, the sounds to change, and where. Names before it address 
   say `drop e at the end`, and not `drop e#`. There are two exceptions. "!" and "?" may end a
   direction. A "#" with a space on each side, and more text after it, begins a comment, which may
   hold anything.
-- Before the verb and in a request, those marks are ignored, and any "#" begins a comment.
+- Before the verb and in a request, those marks are ignored, and any "#" begins a comment, though a
+  plain `undo` takes none.
 
 ### Runs of sounds
 A run is any number of sounds or classes joined by "+", with or without spaces. It matches those
@@ -135,6 +136,9 @@ The whole choir then speaks as though you had never given it, whoever is address
 stay in order, for the same sections, so a compound may vanish, appear or get another helper. The
 seed and who is being led stay as they were. A plain `undo` never brings a direction back.
 
+A plain `undo` with any "#" after it is refused, even while the score is empty, so neither
+`undo # year 100` nor `undo #1` takes anything back. `undo year 100` may have a comment.
+
 If a later direction would then leave nothing of a word, or grow one past 40 sounds, the choir
 refuses and nothing changes. The reply names that direction's year, so you can take it back first.
 
@@ -174,9 +178,9 @@ seed. Reading those from your line, handing them to the choir and printing the r
   section that was never given it keeps every word, and only the years in its histories move.
 - The choir refuses only if a later direction would then leave nothing of a word or grow one past 40
   sounds. The refusal rightly names such a direction, section and word.
-- A plain `undo`, whoever is addressed, takes back just the last direction, and is refused only if
-  there's none. That's proved of the function that the program gives each line to. Splitting the line
-  into words and finding where its address ends are only tested.
+- A plain `undo`, whoever is addressed, takes back just the last direction. It's refused if, and only
+  if, there's none or the line has a "#". That's proved of the function that the program gives each
+  line to. Splitting the line into words and finding where its address ends are only tested.
 
 **Seeds**
 - A seed is taken if, and only if, the score is empty. The whole choir then starts afresh from that

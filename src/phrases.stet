@@ -73,6 +73,8 @@ pub fn Phrase.drop_brackets(edit self, is_one_item: fn(Str, Str) -> Bool) {
   }
 }
 
+pub fn Phrase.has_comment(self) -> Bool { @line.has('#') }
+
 pub fn Phrase.is_finished(self) -> Bool { @at >= @words.size }
 
 // Returns a word that hasn't been read yet, or "" if the line ends before it.

@@ -92,9 +92,10 @@ fn Session.obey(edit self, edit phrase: Phrase) -> Text {
       and @seed is some(number)
       and @choir == Choir(invent_roots(number)))
 
-  // A plain undo is refused only if the score is empty, and takes just the last direction off it.
+  // A plain undo is refused only if it has a comment or the score is empty. Otherwise it takes just
+  // the last direction off the score.
   claim if is_plain_undo(old phrase) {
-    fails == (old @choir).score.is_empty()
+    fails == ((old phrase).has_comment() or (old @choir).score.is_empty())
       and (fails or @choir.score == (old @choir).score[..(old @choir).score.size - 1])
   }
 
@@ -136,6 +137,12 @@ fn Session.obey(edit self, edit phrase: Phrase) -> Text {
     "undo" => {
       if phrase.accept(["year"]) { return undo(edit @choir, read_last_number(edit phrase)) }
       phrase.finish()
+      if phrase.has_comment() {
+        fail Unclear {
+          message: "A plain \"undo\" takes no comment. To name a direction, type as in \"undo year 100\".",
+        }
+      }
+
       if @choir.score.is_empty() {
         fail Unclear { message: "There's no direction to take back." }
       }
