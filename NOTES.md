@@ -1,10 +1,7 @@
 # Notes
 
 ## Open questions about the spec
-- **What should `undo year N` do if a later direction can't be followed without that one?** The later
-  one might then wear a word away, or grow one past 40 sounds, against rules 6 and 10. Here the whole
-  `undo` is refused, and names the later direction, so that I can take that back first. The other
-  way would be to drop it from the score too, but the ticket says that later directions stay.
+None.
 
 ## Rules that must always hold
 1. A sound change alters every matching word of the sections that I gave it to, at every place
@@ -22,6 +19,7 @@
 10. No sound change leaves a word both longer than it was and longer than 40 sounds. A compound may.
 11. A direction that's taken back leaves no trace in any word, history or song.
 12. When a direction is taken back, a section that was never given it keeps every word as it was.
+13. `undo year N` is refused if a later direction would then erase or overgrow a word.
 
 ## Other rules that a user would notice
 - The first 24 of the 52 words are important. A collision takes two of those, and any other pair of
