@@ -56,6 +56,13 @@ grep -q '^No word matches' out
 [ "$(grep -c '^The sopranos refuse: sina, "sun", would grow past 40 sounds' out)" = 2 ]
 grep -q '^# The score: 1 direction so far' out
 
+# So may one in brackets, and a mark or a capital is found at the far end of it.
+printf 'drop [%s], z\ndrop %s#\ndrop %s+N\nscore\n' "$run" "$run" "$run" | "$PROGRAM" > out
+grep -q "^The choir doesn't know the mark \"#\"" out
+grep -q '^Is "N" a sound or a class' out
+grep -q '^# The score: 1 direction so far' out
+grep -q '^whole choir: drop every \[a+a+.*+a\] and z  # year 50$' out
+
 # A long score of runs, in which many directions are refused for growth, also plays again.
 for _ in $(seq 50); do
   cat <<'LINES'
