@@ -215,8 +215,13 @@ always finishes inventing a vocabulary.
   nouns are tried against a model (src/lists.tests), on lists of three and on each pair of classes.
   Other ways to word a line are tried by examples. So is the hint about "+". Refusing a swap that
   isn't of two sounds, or an insertion with no condition, is part of reading.
-- **Typing back what's printed:** that a direction changes the same sounds again, and that a score,
-  played into a fresh start with no options, gives every section the same words.
+- **Lines that could be read in two ways.** Marks and capitals are tried all through fixed and drawn
+  directions (src/notation.tests). Each pair of sounds is tried in each kind of list, to see that no
+  "a" is lost, and brackets are tried round each stretch of three directions. The tests' own reader
+  checks the brackets of each printed direction.
+- **Typing back what's printed:** that a direction changes the same sounds again, with its brackets
+  or without, and that a score, played into a fresh start with no options, gives every section the
+  same words.
 - **The tables of classes and verbs,** sound by sound, against phonetic features
   (src/phonetics.tests). The model has its own list of important words.
 - That `undo` keeps who is being led, and that a refused one names the first direction in its way.
