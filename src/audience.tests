@@ -1,3 +1,4 @@
+import ./helpers { replies }
 import ./session { Session }
 
 // The words that an address is made of, and the section that each one names.
@@ -28,4 +29,71 @@ test "an address that has names reaches just their sections, or nobody" (calls: 
   } else {
     expect session.reply("words") == founders
   }
+}
+
+test "singers and sections are called by name, to be taught or to recount a word" {
+  lines: List<Str> = [
+    "tell Mira and all the basses to raise e before n",
+    "the bass choir: drop h",
+    "Orso: turn s into zh between vowels",
+    "ask Bruna to recount tiruzhina",
+    "history of moon",
+    "history tirusina altos",
+    "history",
+    "score",
+  ]
+  expect replies(lines) == """
+    Year 50. You teach the sopranos and basses to raise every e before n.
+    It alters 1 word:
+      moon  sena > sina
+    Lio complains: "We agreed to meet at sunrise, and I stood there all night!"
+      Both sun and moon are sina, so they coin tirusina, "night-moon".
+    Overheard: "We can see the moon and the stars."
+      the old say    mi sena eski ikte
+      the young say  mi tirusina eski ikte
+    The choir speaks 2 dialects: sopranos+basses, altos+tenors.
+
+    That names both the whole choir and a part of it. Name just one.
+
+    Year 100. You teach the basses to turn every s into ž between vowels.
+    It alters 2 words:
+      moon  tirusina > tiružina  sing  yasi > yaži
+    Overheard: "A little bird sings in the tree."
+      the old say    ti pit gor yasi
+      the young say  ti pit gor yaži
+    The choir speaks 3 dialects: sopranos, altos+tenors, basses.
+
+    Bruna recounts it for the basses:
+      year 0    sena      the founders' word for "moon"
+      year 50   sina      raise every e before n
+      year 50   tirusina  put tiru ("night") in front, to tell it from "sun"
+      year 100  tiružina  turn every s into ž between vowels
+      Today we say tiružina, "night-moon".
+
+    Mira recounts it for the sopranos:
+      year 0   sena      the founders' word for "moon"
+      year 50  sina      raise every e before n
+      year 50  tirusina  put tiru ("night") in front, to tell it from "sun"
+      Today we say tirusina, "night-moon".
+
+    Tam recounts it for the altos and tenors:
+      year 0  sena  the founders' word for "moon"
+      Today we say sena, "moon".
+
+    Orso recounts it for the basses:
+      year 0    sena      the founders' word for "moon"
+      year 50   sina      raise every e before n
+      year 50   tirusina  put tiru ("night") in front, to tell it from "sun"
+      year 100  tiružina  turn every s into ž between vowels
+      Today we say tiružina, "night-moon".
+
+    "tirusina" is no word of the altos. Try "words".
+
+    Expected a word, as in "history moon", but the line ended.
+
+    # The score: 2 directions so far.
+    sopranos and basses: raise every e before n  # year 50
+    basses: turn every s into ž between vowels  # year 100
+
+    """
 }

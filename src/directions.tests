@@ -1,4 +1,5 @@
 import ./drawn { Drawn }
+import ./helpers { replies }
 import ./lists { letters_of, meant, spelled_out }
 import ./model
 import ./phonetics
@@ -439,4 +440,86 @@ test said {
   "drop stressed a", "tsatstast"                  => "tststast"
   "drop unstressed a", "tsatstast"                => "tsatstst"
   "turn t into s", "tsatstast"                    => "ssasssass"
+}
+
+test "a direction is taken in other words and punctuation, or refused with the reason" {
+  lines: List<Str> = [
+    "Delete an h at the beginning of a word.",
+    "change each s to zh between two vowels",
+    "nasalize \"g\" everywhere!",
+    "drop[k+t]",
+    "drop [k+t],z?",
+    "harden v.w",
+    "drop [k]",
+    "drop s+[p+t]",
+    "drop s+p]",
+    "drop the consonant h",
+    "drop voiceless vowels",
+    "drop final p before t",
+    "drop p before t or ai",
+    "score",
+  ]
+  expect replies(lines) == """
+    Year 50. You teach the whole choir to drop every h at the start.
+    It alters 2 words:
+      dog  huro > uro  cold  hil > il
+    Lio complains: "They said to let the dog in. We used to have sheep!"
+      Both dog and wolf are uro, so they coin goruro, "tree-wolf".
+    Overheard: "A wolf is stealing Father's fish!"
+      the old say    uro aba lipo dumi
+      the young say  goruro aba lipo dumi
+
+    Year 100. You teach the whole choir to turn every s into ž between vowels.
+    It alters 1 word:
+      sing  yasi > yaži
+    Overheard: "A little bird sings in the tree."
+      the old say    ti pit gor yasi
+      the young say  ti pit gor yaži
+
+    Year 150. You teach the whole choir to nasalize every g.
+    It alters 4 words:
+      stranger  tagu > taŋu  wolf  goruro > ŋoruro  tree  gor > ŋor  old  gan > ŋan
+    Overheard: "A wolf is stealing Father's fish!"
+      the old say    goruro aba lipo dumi
+      the young say  ŋoruro aba lipo dumi
+
+    The choir doesn't know "drop[k+t]". Try "help".
+
+    Year 200. You teach the whole choir to drop every [k+t] and z.
+    It alters 1 word:
+      see  ikte > ie
+    Overheard: "When the eye sleeps, the heart sees."
+      the old say    ik nanuk sem ikte
+      the young say  ik nanuk sem ie
+
+    Year 250. You teach the whole choir to harden every v and w.
+    It alters 3 words:
+      come  welo > belo  go  wero > bero  road  wan > ban
+    Overheard: "Rain is coming, so we're going home."
+      the old say    lus welo mi bet wero
+      the young say  lus belo mi bet bero
+
+    Expected a sound or a class ("sounds" lists them), but found "[k]".
+
+    Expected a sound or a class ("sounds" lists them), but found "[p".
+
+    Expected a sound or a class ("sounds" lists them), but found "p]".
+
+    Is "consonant h" one thing or two? Name a sound without its class, or put a comma between them.
+
+    The choir has no such sound as a voiceless vowel.
+
+    That puts two conditions on the same side of the sound. Join them with "or", as in "before a stop or a nasal or at the end", or give two directions.
+
+    After that "or", expected a sound, a class or "at the end".
+    Join sounds with "+", as in a+i.
+
+    # The score: 5 directions so far.
+    whole choir: drop every h at the start  # year 50
+    whole choir: turn every s into ž between vowels  # year 100
+    whole choir: nasalize every g  # year 150
+    whole choir: drop every [k+t] and z  # year 200
+    whole choir: harden every v and w  # year 250
+
+    """
 }

@@ -11,10 +11,13 @@ pub fn direction(line: Str) -> Change {
   (read_direction(edit phrase) catch e { panic("{e.message}") }) else panic("no verb")
 }
 
-// The replies to these lines, one after another. A comment gets none.
+// The replies to these lines, one after another. A comment gets none, nor does a line after "quit".
 pub fn replies(lines: [Str]) -> Text {
   var session = Session()
-  lines.map(line => session.reply(line)).filter(reply => not reply.is_empty()).join("\n")
+  lines
+    .map(line => if session.is_over { "" } else { session.reply(line) })
+    .filter(reply => not reply.is_empty())
+    .join("\n")
 }
 
 // A generated change seldom matches a word, so most moves are ones that do, and often collide.

@@ -1,4 +1,5 @@
 import ./games { Game, Turns, played, scripted }
+import ./helpers { replies }
 import ./prose { joined, listed, squeezed, with_and }
 import ./speech { Speech }
 
@@ -87,4 +88,86 @@ test "the dialects of a drawn game compare as the model's do" (seed: Int?, turns
   } else {
     expect printed.lines().map(line => squeezed(line)) == expected_survey(game)
   }
+}
+
+test "dialects split, meet again and drift apart" {
+  lines: List<Str> = [
+    "dialects",
+    "altos: turn w into v",
+    "turn w into v",
+    "altos, tenors: drop h",
+    "tenors: reduce unstressed vowels",
+    "dialects",
+  ]
+  expect replies(lines) == """
+    The whole choir speaks alike.
+    Direct one section alone to split it, as in "basses: drop h".
+
+    Year 50. You teach the altos to turn every w into v.
+    It alters 3 words:
+      come  welo > velo  go  wero > vero  road  wan > van
+    Overheard: "A stranger is coming by the river road."
+      the old say    tagu rinda wan welo
+      the young say  tagu rinda van velo
+    The choir speaks 2 dialects: sopranos+tenors+basses, altos.
+
+    Year 100. You teach the whole choir to turn every w into v.
+
+    Among the sopranos, tenors and basses:
+    It alters 3 words:
+      come  welo > velo  go  wero > vero  road  wan > van
+    Overheard: "A stranger is coming by the river road."
+      the old say    tagu rinda wan welo
+      the young say  tagu rinda van velo
+
+    Among the altos:
+    No word matches, so their speech stays as it was.
+    The whole choir speaks alike.
+
+    Year 150. You teach the altos and tenors to drop every h.
+    It alters 3 words:
+      dog  huro > uro  weep  yahi > yai  cold  hil > il
+    Ivo complains: "They said to let the dog in. We used to have sheep!"
+      Both dog and wolf are uro, so they coin goruro, "tree-wolf".
+    Overheard: "A wolf is stealing Father's fish!"
+      the old say    uro aba lipo dumi
+      the young say  goruro aba lipo dumi
+    The choir speaks 2 dialects: sopranos+basses, altos+tenors.
+
+    Year 200. You teach the tenors to reduce every unstressed vowel.
+    It alters 33 words:
+      sun       sina > sinə    moon    sena > senə      water   tela > telə
+      fire      dela > delə    day     kiru > kirə      night   tiru > tirə
+      mother    ama > amə      father  aba > abə        friend  taku > takə
+      stranger  tagu > tagə    bread   pano > panə      stone   panu > panə
+      dog       uro > urə      wolf    goruro > gorərə  fish    lipo > lipə
+      snake     lifo > lifə    give    domi > domə      steal   dumi > dumə
+      come      velo > velə    go      vero > verə      eat     namut > namət
+      sleep     nanuk > nanək  sing    yasi > yasə      weep    yai > yaə
+      child     miko > mikə    reed    suli > sulə      salt    soli > solə
+      star      eski > eskə    ash     aska > askə      wind    fau > faə
+      river     rinda > rində  see     ikte > iktə      hear    kelu > kelə
+    Tam complains: "I asked for bread, and I've broken a tooth!"
+      Both bread and stone are panə, so they coin kumpanə, "hill-stone".
+    Overheard: "A snake sleeps on the sunny stone."
+      the old say    lifo sina panu nanuk
+      the young say  lifə sinə kumpanə nanək
+    The choir speaks 3 dialects: sopranos+basses, altos, tenors.
+
+    The choir speaks 3 dialects: sopranos+basses, altos, tenors.
+    Words that they say alike, of 52:
+      sopranos+basses / altos   48  just an accent
+      sopranos+basses / tenors  18  they have to speak slowly
+      altos / tenors            19  they have to speak slowly
+    Words that give a singer away:
+            sopranos+basses  altos   tenors
+      dog   huro             uro     urə
+      wolf  uro              goruro  gorərə
+      weep  yahi             yai     yaə
+      sun   sina             sina    sinə
+      moon  sena             sena    senə
+    False friends:
+      uro is "wolf" to the sopranos and basses, but "dog" to the altos.
+
+    """
 }

@@ -1,5 +1,6 @@
 import ./choir { Singer }
 import ./games { Game, Turns, played }
+import ./helpers { replies }
 import ./prose { listed, squeezed, with_and }
 
 test "every word is in some saying, so any change can be overheard" {
@@ -54,4 +55,73 @@ test "a singer talks in the present words of the section, and is misheard as the
   }
 
   expect printed == expected
+}
+
+test "each chat has other sayings, and one that's refused skips none" {
+  lines: List<Str> = [
+    "talk",
+    "basses: voice every stop between vowels",
+    "talk loudly",
+    "talk",
+    "ask Orso to speak",
+    "listen Ivo and Orso",
+    "basses: talk",
+  ]
+  expect replies(lines) == """
+    "Good day, friend!"
+      Mira (soprano):  bo kiru taku
+    "We can see the moon and the stars."
+      Mira (soprano):  mi sena eski ikte
+    "Mother gives the child water."
+      Mira (soprano):  ama miko tela domi
+
+    Year 50. You teach the basses to voice every stop between vowels.
+    It alters 3 words:
+      friend  taku > tagu  fish  lipo > libo  child  miko > migo
+    Bruna complains: "I greeted my oldest friend, and she told me her name!"
+      Both friend and stranger are tagu, so they coin wantagu, "road-stranger".
+    Overheard: "A stranger is coming by the river road."
+      the old say    tagu rinda wan welo
+      the young say  wantagu rinda wan welo
+    The choir speaks 2 dialects: sopranos+altos+tenors, basses.
+
+    Expected the end of the line, but found "loudly".
+
+    "A wolf is stealing Father's fish!"
+      Lio (soprano):   uro aba lipo dumi
+      Bruna (bass):    uro aba libo dumi
+    "A stranger is coming by the river road."
+      Lio (soprano):   tagu rinda wan welo
+          The basses stare. To them tagu means friend, not stranger.
+      Bruna (bass):    wantagu rinda wan welo
+    "You're eating bread and honey."
+      Lio (soprano):   ne pano mel namut
+      Bruna (bass):    ne pano mel namut
+
+    "The old dog sleeps in the fire's ashes."
+      Orso (bass):     gan huro dela aska nanuk
+    "A snake sleeps on the sunny stone."
+      Orso (bass):     lifo sina panu nanuk
+    "The cold night sky is weeping."
+      Orso (bass):     hil tiru an yahi
+
+    "A little bird sings in the tree."
+      Ivo (tenor):     ti pit gor yasi
+      Orso (bass):     ti pit gor yasi
+    "Rain is coming, so we're going home."
+      Ivo (tenor):     lus welo mi bet wero
+      Orso (bass):     lus welo mi bet wero
+    "You hear the hill wind in the reeds."
+      Ivo (tenor):     ne kum fau suli kelu
+      Orso (bass):     ne kum fau suli kelu
+
+    "The sea leaves salt on hands and mouths."
+      Bruna (bass):    mor kas om soli domi
+    "When the eye sleeps, the heart sees."
+      Bruna (bass):    ik nanuk sem ikte
+    "Good day, friend!"
+      Bruna (bass):    bo kiru tagu
+          The sopranos, altos and tenors stare. To them tagu means stranger, not friend.
+
+    """
 }

@@ -453,3 +453,60 @@ test "a year with no direction, or a bad number, is refused" {
 
     """
 }
+
+test "a direction that a later one needs can be taken back once that one has been" {
+  lines: List<Str> = [
+    "turn n+e into n+u",
+    "turn a+u into a+i",
+    "basses: drop n+e",
+    "tenors: turn a+u into o+o+o+o+o+o+o+o+o+o+o+o+o+o+o+o+o+o+o+o+o+o+o+o+o+o+o+o+o+o+o+o+o+o+o+o+o+o+o+o",
+    "undo year 50",
+    "undo year 100",
+    "score",
+    "undo year 150",
+    "undo year 50",
+    "score",
+  ]
+  expect replies(lines) == """
+    Year 50. You teach the whole choir to turn every n+e into n+u.
+    It alters 1 word:
+      you  ne > nu
+    Overheard: "You're eating bread and honey."
+      the old say    ne pano mel namut
+      the young say  nu pano mel namut
+
+    Year 100. You teach the whole choir to turn every a+u into a+i.
+    It alters 1 word:
+      wind  fau > fai
+    Overheard: "You hear the hill wind in the reeds."
+      the old say    nu kum fau suli kelu
+      the young say  nu kum fai suli kelu
+
+    Year 150. You teach the basses to drop every n+e.
+    No word matches, so their speech stays as it was.
+
+    Year 200. You teach the tenors to turn every a+u into o+o+o+o+o+o+o+o+o+o+o+o+o+o+o+o+o+o+o+o+o+o+o+o+o+o+o+o+o+o+o+o+o+o+o+o+o+o+o+o.
+    No word matches, so their speech stays as it was.
+
+    The basses refuse: without that direction, the one of the year 150 would leave nothing of ne, "you". Nobody's speech has changed.
+
+    The tenors refuse: without that direction, the one of the year 200 would grow fau, "wind", past 40 sounds. Nobody's speech has changed.
+
+    # The score: 4 directions so far.
+    whole choir: turn every n+e into n+u  # year 50
+    whole choir: turn every a+u into a+i  # year 100
+    basses: drop every n+e  # year 150
+    tenors: turn every a+u into o+o+o+o+o+o+o+o+o+o+o+o+o+o+o+o+o+o+o+o+o+o+o+o+o+o+o+o+o+o+o+o+o+o+o+o+o+o+o+o  # year 200
+
+    It's the year 150 again. You never taught the basses to drop every n+e.
+    The direction after it now comes 50 years earlier.
+
+    It's the year 100 again. You never taught the whole choir to turn every n+e into n+u.
+    The 2 directions after it now come 50 years earlier.
+
+    # The score: 2 directions so far.
+    whole choir: turn every a+u into a+i  # year 50
+    tenors: turn every a+u into o+o+o+o+o+o+o+o+o+o+o+o+o+o+o+o+o+o+o+o+o+o+o+o+o+o+o+o+o+o+o+o+o+o+o+o+o+o+o+o  # year 100
+
+    """
+}
