@@ -57,6 +57,8 @@ test "a direction that isn't clear is refused with the reason" {
   expect heard("drop final p before t").starts_with("That puts two conditions")
   expect heard("drop p before t or after s").starts_with("After that \"or\"")
   expect heard("drop p before t or at the start").starts_with("After that \"or\"")
+  expect heard("drop p at the end of it") == "Expected \"a word\", but found \"it\"."
+  expect heard("drop stressed unstressed e").ends_with("but found \"unstressed\".")
   expect heard("drop p loudly").ends_with("but found \"loudly\".")
 }
 
@@ -188,6 +190,11 @@ test "there's no hint where no sound is expected" {
 test "a swap is refused unless every item is a run of two" {
   line = each("swap s", "swap s and k", "swap s with k", "swap s+k and s+t+r", "swap stop, s+k")
   expect heard(line) == "A swap takes a run of two, as in \"swap s+k\"."
+}
+
+test "a wrong stress is pointed out after a wrong swap, and before a missing \"into\"" {
+  expect heard("swap unstressed k").starts_with("A swap takes a run of two")
+  expect heard("turn unstressed k").starts_with("The choir has no such sound")
 }
 
 test "an insertion names its sounds, and then says where" {

@@ -119,3 +119,40 @@ test "capitals change nothing in a longer word, and are refused in a word of one
 }
 
 expect reply_to("history N") == reply_to("history n")
+
+// The first thing that the reply quotes, after any list of what was expected.
+fn word_at_fault(line: Str) -> Text {
+  reply = reply_to(line)
+  (reply.cut_text("but found").1 else reply).split('"').get(1) else panic("nothing is quoted")
+}
+
+test word_at_fault {
+  // A period is kept before a digit, unless it begins the line.
+  "drop h.5"               => "h.5"
+  " .5"                    => ".5"
+  "..5"                    => "5"
+  // A capital is found in any part of a word, even if it has no small letter.
+  "drop N.5"               => "N"
+  "drop k]N"               => "N"
+  "drop ℂ"                 => "ℂ"
+  // A comma is a word, so this "!" doesn't end the direction.
+  "drop h!,"               => "!"
+  // The verb needs a space after it.
+  "drop+h"                 => "drop+h"
+  // A stray bracket is quoted with the word that's inside it, if the line opens one at all.
+  "drop [x+ai"             => "[x"
+  "drop k, [s+p"           => "[s"
+  "drop h before [+nasal]" => "[+"
+  "drop [s+p] k ]"         => "k]"
+  "drop [s+p] k]t"         => "k]"
+  "drop [ ]"               => "[]"
+  "drop [[s+p]]"           => "["
+  "drop ] [s+p]"           => "]"
+  "drop s+p ]"             => "]"
+  "drop k]t"               => "k]t"
+  // The brackets round a run are dropped even if it's misspelled.
+  "drop [x+ai]"            => "ai"
+  // A sigma's small letter depends on what's beside it in the line.
+  "ΟΔΟΣ"                   => "οδος"
+  "ΟΔΟΣ:Α"                 => "οδοσ"
+}
