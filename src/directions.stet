@@ -2,7 +2,6 @@
 // them so that they can be read again.
 import unicode
 import ./changes { Action, Change, Classes, Pattern, Run, Side, Sounds, Stress, Verb }
-import ./notation { refuse_shorthand }
 import ./phrases { Phrase, Unclear }
 import ./sounds { Class, Sound }
 
@@ -14,10 +13,7 @@ pub fn read_direction(edit phrase: Phrase) -> Change? {
     return none
   }
 
-  phrase.advance()
-  refuse_shorthand(phrase.rest_as_typed())
-  phrase.split_at_plus()
-  phrase.drop_brackets(is_one_item)
+  phrase.begin_direction()
   if verb == "insert" { return read_insertion(edit phrase) }
 
   skip_article(edit phrase)
@@ -214,7 +210,7 @@ fn some_sound_fits(classes: [Class]) -> Bool {
 const articles: List<Text> = ["an", "every", "each", "any", "all", "the"]
 
 fn starts_pattern(word: Str) -> Bool {
-  articles.has(word) or Sound.named(word) is not none or class_named(word) is not none
+  articles.has(word) or Sound.named(word) is not none or Class.named(word) is not none
 }
 
 fn is_position(word: Str) -> Bool { word is "stressed" | "unstressed" | "initial" | "final" }
@@ -237,25 +233,18 @@ fn skip_article(edit phrase: Phrase) {
   if articles.has(phrase.peek()) or (may_be_article and is_before_noun) { phrase.advance() }
 }
 
-fn class_named(word: Str) -> Class? {
-  Class.from_name(word) else Class.from_name(word.trim_suffix("s"))
-}
-
 fn read_item(edit phrase: Phrase) -> Item {
   skip_article(edit phrase)
   var run: List<Pattern> = [read_pattern(edit phrase)]
-  while phrase.accept(["+"]) { run.push(read_pattern(edit phrase)) }
+  while phrase.is_inside_item() {
+    phrase.advance()  // A pattern stops inside an item only at a "+".
+    run.push(read_pattern(edit phrase))
+  }
+
   Item { run, is_plural: is_plural(phrase.previous()) }
 }
 
-fn is_plural(word: Str) -> Bool { class_named(word) is some(class) and word != class.name }
-
-// Says whether two words that stand side by side belong to one item of a list.
-fn is_one_item(word: Str, next: Str) -> Bool {
-  word == "+"
-    or next == "+"
-    or (Class.from_name(word) is not none and class_named(next) is not none)
-}
+fn is_plural(word: Str) -> Bool { Class.named(word) is some(class) and word != class.name }
 
 fn read_pattern(edit phrase: Phrase) -> Pattern {
   if Sound.named(phrase.peek()) is some(sound) {
@@ -263,12 +252,11 @@ fn read_pattern(edit phrase: Phrase) -> Pattern {
     return :sound(sound)
   }
 
-  // Nothing follows a plural, as in "voiced stops".
   var classes = List<Class>()
-  while class_named(phrase.peek()) is some(class) {
+  while Class.named(phrase.peek()) is some(class) {
     classes.push(class)
     phrase.advance()
-    if is_plural(phrase.previous()) { break }
+    if not phrase.is_inside_item() { break }
   }
 
   if classes.is_empty() {

@@ -1,90 +1,26 @@
-// A line that the conductor typed, read one word at a time.
-import printf
-import unicode
+// A line that the conductor typed, read one word at a time. tokens.stet says what its words are.
+import ./tokens { Line, Token, is_one_item, split_line, split_runs }
 
 // Why a line wasn't understood, in words for the conductor.
 pub data Unclear { message: Text }
 
-pub type Phrase { line: Text, words: List<Text>, at: Size = 0 }
+pub type Phrase { tokens: List<Token>, pub readonly has_hash: Bool, at: Size = 0 }
 
-// Ignores case, most punctuation and whatever follows a #. A comma counts as a word. A point
-// before a digit is kept, so that ".5" isn't taken for 5.
 pub fn Phrase.new(line: Str) -> Phrase {
-  words = spaced_words(unicode.lower(line)).words().map(word => printf.replace_control_chars(word))
-  Phrase { line, words }
+  Line { tokens, has_hash } = split_line(line)
+  Phrase { tokens, has_hash }
 }
 
-fn spaced_words(line: Str) -> Text {
-  var text = line.cut('#').0.replace(",", " , ")
-  for mark in [":", "!", "?", "\"", "*"] { text = text.replace(mark, " ") }
-
-  without_periods(text)
-}
-
-fn without_periods(text: Str) -> Text {
-  var kept = ""
-  for part in text.split('.') {
-    if not kept.is_empty() {
-      kept.push(if part.get(0) is some('0'..='9') { '.' } else { ' ' })
-    }
-
-    kept.add(part)
-  }
-
-  kept
-}
-
-// Returns all that was typed after the words that have been read, with nothing ignored. It counts
-// those as they were typed, so call it before any "+" has been split off and read.
-pub fn Phrase.rest_as_typed(self) -> Str {
-  var rest: Str = @line
-  text = spaced_words(@line)
-  for word in text.words().list()[..@at] {
-    rest = rest.cut_text(word).1 else panic("each word is a part of the line")
-  }
-
-  rest
-}
-
-// Makes a word of each "+" that's still ahead. That's not for every line, since "+5" is a seed.
-pub fn Phrase.split_at_plus(edit self) {
-  if not @words[@at..].any(word => word.has('+')) { return }
-  for word in @words.split_off(@at) {
-    for part in word.replace("+", " + ").words() { @words.push(part) }
-  }
-}
-
-// Drops the square brackets round each whole run that's still ahead. Any others stay in their
-// words, which nothing then understands. `is_one_item` says whether two neighbors belong together.
-pub fn Phrase.drop_brackets(edit self, is_one_item: fn(Str, Str) -> Bool) {
-  if not @words[@at..].any(word => word.has('[')) { return }
-
-  // Each bracket goes with the word that's inside it.
-  text = @words.split_off(@at).join(" ").replace("[ ", "[").replace(" ]", "]")
-  typed = text.replace("[", " [").replace("]", "] ").words().map(word => "{word}")
-  bare = typed.map(word => "{word.trim_prefix("[").trim_suffix("]")}")
-  var start: Size = 0
-  for last in 0..bare.size {
-    if bare.get(last + 1) is some(next) and is_one_item(bare[last], next) { continue }
-    item = bare[start..last + 1]
-    is_bracketed_run = item.has("+") and typed[start..last + 1].join(" ") == "[{item.join(" ")}]"
-    @words.extend(if is_bracketed_run { item } else { typed[start..last + 1] })
-    start = last + 1
-  }
-}
-
-pub fn Phrase.has_comment(self) -> Bool { @line.has('#') }
-
-pub fn Phrase.is_finished(self) -> Bool { @at >= @words.size }
+pub fn Phrase.is_finished(self) -> Bool { @at >= @tokens.size }
 
 // Returns a word that hasn't been read yet, or "" if the line ends before it.
 pub fn Phrase.peek(self, ahead: Size = 0) -> Str {
-  if @words.get(@at + ahead) is some(word) { word } else { "" }
+  if @tokens.get(@at + ahead) is some(token) { token.word } else { "" }
 }
 
 // Returns the word that was read last, or "" at the start of the line.
 pub fn Phrase.previous(self) -> Str {
-  if @words.get(@at - 1) is some(word) { word } else { "" }
+  if @tokens.get(@at - 1) is some(token) { token.word } else { "" }
 }
 
 pub fn Phrase.advance(edit self) { @at += 1 }
@@ -94,6 +30,31 @@ pub fn Phrase.accept(edit self, choices: [Str]) -> Bool {
   is_next = choices.has(@peek())
   if is_next { @advance() }
   is_next
+}
+
+// Says whether the next word belongs to the same item of a list as the one that was read last.
+pub fn Phrase.is_inside_item(self) -> Bool { is_one_item(@previous(), @peek()) }
+
+// Reads the next word as a direction's verb, and has the rest split as a direction is. Until here,
+// marks and capitals were ignored. From here on they're refused as a linguist's shorthand, or "e#"
+// and "before N" would be obeyed as something else.
+pub fn Phrase.begin_direction(edit self) {
+  refuse_shorthand(@tokens[@at..])
+  @advance()
+  split_runs(edit @tokens, @at)
+}
+
+fn refuse_shorthand(direction: [Token]) {
+  if direction.first_where(token => token.mark is not none)?.mark is some(mark) {
+    fail Unclear { message: "The choir doesn't know the mark \"{mark}\". Say it in words." }
+  }
+
+  if direction.first_where(token => token.capital is not none)?.capital is some(letter) {
+    fail Unclear {
+      message: "Is \"{letter}\" a sound or a class? Type a sound in small letters, and a class by its "
+        + "name.",
+    }
+  }
 }
 
 pub fn Phrase.expected(self, wanted: Str) -> Unclear {

@@ -95,7 +95,7 @@ fn Session.obey(edit self, edit phrase: Phrase) -> Text {
   // A plain undo is refused only if it has a comment or the score is empty. Otherwise it takes just
   // the last direction off the score.
   claim if is_plain_undo(old phrase) {
-    fails == ((old phrase).has_comment() or (old @choir).score.is_empty())
+    fails == ((old phrase).has_hash or (old @choir).score.is_empty())
       and (fails or @choir.score == (old @choir).score[..(old @choir).score.size - 1])
   }
 
@@ -137,7 +137,7 @@ fn Session.obey(edit self, edit phrase: Phrase) -> Text {
     "undo" => {
       if phrase.accept(["year"]) { return undo(edit @choir, read_last_number(edit phrase)) }
       phrase.finish()
-      if phrase.has_comment() {
+      if phrase.has_hash {
         fail Unclear {
           message: "A plain \"undo\" takes no comment. To name a direction, type as in \"undo year 100\".",
         }

@@ -68,6 +68,11 @@ pub table Class | letters: Str {
   voiceless     | "ptčkfθsšxh"
 }
 
+// Finds a class by its name, in the singular or the plural.
+pub fn Class.named(word: Str) -> Class? {
+  Class.from_name(word) else Class.from_name(word.trim_suffix("s"))
+}
+
 pub fn Class.has(self, sound: Sound) -> Bool { @letters.contains(sound.letter) }
 
 // Says whether the name is an adjective, as "velar" is in "velar stop".
