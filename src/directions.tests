@@ -1,8 +1,11 @@
+import ./changes { Pattern, Run }
+import ./descriptions { describe }
 import ./drawn { Drawn }
 import ./helpers { replies }
 import ./lists { letters_of, meant, spelled_out }
 import ./model
 import ./phonetics
+import ./sounds { Class, Sound }
 import ./wording { meaning_of }
 
 fn read(line: Str) -> Change {

@@ -1,7 +1,7 @@
 // Plays whole games through `Session.reply`, and compares what's printed with a plain model.
 import ./changes { Action, Change, Pattern, Run, Side, Stress }
 import ./choir { Direction, Section }
-import ./directions { describe }
+import ./descriptions { describe }
 import ./drawn { alone }
 import ./helpers { Common, Move, Seats, sections_of }
 import ./lists { spelled_out }

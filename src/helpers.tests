@@ -1,6 +1,7 @@
 import ./changes { Change }
 import ./choir { Direction, Section }
-import ./directions { describe, read_direction }
+import ./descriptions { describe }
+import ./directions { read_direction }
 import ./drawn { Drawn }
 import ./phrases { Phrase }
 import ./session { Session }

@@ -1,7 +1,7 @@
 // What the conductor hears back after giving a direction.
 import ./choir { Choir, Direction, Section, Singer, years_per_direction }
+import ./descriptions { describe }
 import ./dialects { Dialect }
-import ./directions { describe }
 import ./layout { in_columns, join_with_and, name_sections }
 import ./sounds { Form, spell }
 import ./talk

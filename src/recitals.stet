@@ -1,7 +1,7 @@
 // What the singers say when they're asked about their words.
 import ./choir { Choir, Section, years_per_direction }
+import ./descriptions { describe }
 import ./dialects { Dialect }
-import ./directions { describe }
 import ./layout { heading, in_columns, indented_table, name_sections }
 import ./sounds { spell }
 import ./vocabulary { Meaning }

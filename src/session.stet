@@ -2,8 +2,9 @@
 import ./audience { Audience, Sections, read_audience }
 import ./changes { Change }
 import ./choir { Choir, Direction, Needed, Overgrown, Section, Silenced, years_per_direction }
+import ./descriptions { describe }
 import ./dialects { max_sounds, survives }
-import ./directions { describe, read_direction }
+import ./directions { read_direction }
 import ./help
 import ./invention { invent_roots }
 import ./layout { name_sections }

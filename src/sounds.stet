@@ -82,6 +82,10 @@ pub table Class.is_describing(self) -> Bool {
   :vowel or :consonant or :stop or :fricative or :sibilant or :nasal or :liquid or :glide => false
 }
 
+pub fn some_sound_fits(classes: [Class]) -> Bool {
+  Sound.all.any(sound => classes.all(class => class.has(sound)))
+}
+
 // How a word is pronounced.
 pub type Form = List<Sound>
 

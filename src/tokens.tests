@@ -1,6 +1,6 @@
 // Whatever is typed into a direction has to be understood or refused, and never passed over.
 import unicode
-import ./directions { describe }
+import ./descriptions { describe }
 import ./drawn { Dense }
 import ./phonetics
 import ./session { Session }
