@@ -99,6 +99,9 @@ fn stands_at(run: Run, form: [Sound], start: Int) -> Bool {
 // Says whether any sounds fit the run. None fit one that has a "voiceless vowel".
 fn is_possible(run: Run) -> Bool { run.all(pattern => pattern.has_any(_ => true)) }
 
+// The edge of a word that's on a match's left side, or on its right.
+pub type Edge = start | end
+
 // What has to be on one side of a match: any of the runs, or else the edge of the word if `or_edge`
 // is set. A side that names nothing allows anything.
 pub data Side { runs: List<Run> = [], or_edge: Bool = false }

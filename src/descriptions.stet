@@ -1,5 +1,5 @@
 // Prints a sound change in English, so that it can be read again.
-import ./changes { Change, Pattern, Run, Side, Sounds }
+import ./changes { Change, Edge, Pattern, Run, Side, Sounds }
 import ./nouns { kept_apart }
 import ./sounds { Class }
 
@@ -19,7 +19,7 @@ pub fn describe(change: Change) -> Text {
 
 fn describe_sides(left: Side, right: Side) -> Text {
   if left.or_edge or right.or_edge or left.is_free() or right.is_free() {
-    return describe_side(left, "after", "start") + describe_side(right, "before", "end")
+    return describe_side(left, "after", :start) + describe_side(right, "before", :end)
   }
 
   if left == right and left.runs is [[:classes(classes)]] {
@@ -29,10 +29,10 @@ fn describe_sides(left: Side, right: Side) -> Text {
   " between {alternatives(left)} and {alternatives(right)}"
 }
 
-fn describe_side(side: Side, preposition: Str, edge: Str) -> Text {
+fn describe_side(side: Side, preposition: Str, edge: Edge) -> Text {
   if side.is_free() { return "" }
-  if side.runs.is_empty() { return " at the {edge}" }
-  " {preposition} {alternatives(side)}" + if side.or_edge { " or at the {edge}" } else { "" }
+  if side.runs.is_empty() { return " at the {edge.name}" }
+  " {preposition} {alternatives(side)}" + if side.or_edge { " or at the {edge.name}" } else { "" }
 }
 
 fn alternatives(side: Side) -> Text {

@@ -1,35 +1,81 @@
 // Reads a sound change in English, such as "raise every vowel before a nasal".
-import ./changes { Action, Change, Side, Sounds, Stress, Verb }
+import ./changes { Action, Change, Edge, Run, Side, Stress, Verb }
 import ./descriptions { noun }
 import ./phrases { Phrase, Unclear }
-import ./sound_lists { read_list, read_sounds, skip_article, with_hint }
+import ./sound_lists { position_named, read_list, read_sounds, skip_or_refuse_article, with_hint }
+
+// What a direction's first word asks for.
+type Command = shift(Verb) | drop | turn | swap | insert
+
+fn command_named(word: Str) -> Command? {
+  match word {
+    "drop" | "delete" => :drop
+    "turn" | "change" => :turn
+    "swap" => :swap
+    "insert" => :insert
+    else => :shift(try Verb.from_name(word))
+  }
+}
 
 // Reads the rest of the phrase as a direction. Returns none if it doesn't begin with a verb.
 pub fn read_direction(edit phrase: Phrase) -> Change? {
-  verb = copy phrase.peek()
-  shift = Verb.from_name(verb)
-  if shift is none and verb is not "drop" | "delete" | "turn" | "change" | "swap" | "insert" {
-    return none
+  command = try command_named(phrase.peek())
+  phrase.begin_direction()
+  match command {
+    :shift(verb) => read_conditions(edit phrase, read_subject(edit phrase).undergoing(:shift(verb)))
+    :drop => read_conditions(edit phrase, read_subject(edit phrase).undergoing(:drop))
+    :turn => read_turn(edit phrase)
+    :swap => read_swap(edit phrase)
+    :insert => read_insertion(edit phrase)
+  }
+}
+
+fn read_turn(edit phrase: Phrase) -> Change {
+  subject = read_subject(edit phrase)
+  if not phrase.accept(["into", "to"]) { fail phrase.expected("\"into\" and a sound") }
+  sounds = read_sounds(edit phrase, "one sound to turn it into")
+  read_conditions(edit phrase, subject.undergoing(:turn_into(sounds)))
+}
+
+fn read_swap(edit phrase: Phrase) -> Change {
+  subject = read_subject(edit phrase, only_pairs: true)
+  read_conditions(edit phrase, subject.undergoing(:swap))
+}
+
+fn read_insertion(edit phrase: Phrase) -> Change {
+  sounds = read_sounds(edit phrase, "a sound to insert")
+  change = read_conditions(edit phrase, Change { action: :insert(sounds) })
+  if change.left.is_free() and change.right.is_free() {
+    fail Unclear { message: "Say where, as in \"insert e at the start\"." }
   }
 
-  phrase.begin_direction()
-  if verb == "insert" { return read_insertion(edit phrase) }
+  change
+}
 
-  skip_article(edit phrase)
+// The sounds that a direction changes, as in "every unstressed final vowel".
+type Subject { targets: List<Run>, stress: Stress?, left: Side, right: Side }
+
+fn Subject.undergoing(take self, take action: Action) -> Change {
+  Subject { targets, stress, left, right } = take self
+  Change { action, targets, stress, left, right }
+}
+
+fn read_subject(edit phrase: Phrase, only_pairs: Bool = false) -> Subject {
+  skip_or_refuse_article(edit phrase)
   var stress: Stress? = none, left = Side {}, right = Side {}
-  loop {
-    match phrase.peek() {
-      "stressed" | "unstressed" if stress is none => stress = Stress.from_name(phrase.peek())
-      "initial" => left.or_edge = true
-      "final" => right.or_edge = true
-      else => break
+  while position_named(phrase.peek()) is some(position) {
+    match position {
+      :stress(_) if stress is not none => break
+      :stress(kind) => stress = kind
+      :edge(:start) => left.or_edge = true
+      :edge(:end) => right.or_edge = true
     }
 
     phrase.advance()
   }
 
   targets = read_list(edit phrase, ["and", "or", ","])
-  if verb == "swap" and targets.any(run => run.size != 2) {
+  if only_pairs and targets.any(run => run.size != 2) {
     fail Unclear { message: "A swap takes a run of two, as in \"swap s+k\"." }
   }
 
@@ -40,40 +86,23 @@ pub fn read_direction(edit phrase: Phrase) -> Change? {
     }
   }
 
-  action: Action = match (shift, verb) {
-    (some(known), _) => :shift(known)
-    (none, "drop" | "delete") => :drop
-    (none, "swap") => :swap
-    else => :turn_into(read_replacement(edit phrase))
-  }
-
-  var change = Change { action, targets, stress, left, right }
-  while not phrase.is_finished() { read_condition(edit phrase, edit change) }
-  change
+  Subject { targets, stress, left, right }
 }
 
-fn read_insertion(edit phrase: Phrase) -> Change {
-  var change = Change { action: :insert(read_sounds(edit phrase, "a sound to insert")) }
-  while not phrase.is_finished() { read_condition(edit phrase, edit change) }
-  if change.left.is_free() and change.right.is_free() {
-    fail Unclear { message: "Say where, as in \"insert e at the start\"." }
-  }
-
-  change
-}
-
-fn read_replacement(edit phrase: Phrase) -> Sounds {
-  if not phrase.accept(["into", "to"]) { fail phrase.expected("\"into\" and a sound") }
-  read_sounds(edit phrase, "one sound to turn it into")
+// Adds to the change each condition in the rest of the phrase.
+fn read_conditions(edit phrase: Phrase, take change: Change) -> Change {
+  var restricted = change
+  while not phrase.is_finished() { read_condition(edit phrase, edit restricted) }
+  restricted
 }
 
 fn read_condition(edit phrase: Phrase, edit change: Change) {
   _ = phrase.accept([","])
   _ = phrase.accept(["and"])
   if phrase.accept(["after"]) {
-    restrict(edit change.left, read_side(edit phrase, "start"))
+    restrict(edit change.left, read_side(edit phrase, :start))
   } else if phrase.accept(["before"]) {
-    restrict(edit change.right, read_side(edit phrase, "end"))
+    restrict(edit change.right, read_side(edit phrase, :end))
   } else if phrase.accept(["between"]) {
     _ = phrase.accept(["two"])
     left = Side { runs: read_list(edit phrase, ["or", ","]) }
@@ -86,8 +115,10 @@ fn read_condition(edit phrase: Phrase, edit change: Change) {
     restrict(edit change.left, left)
     restrict(edit change.right, right)
   } else if phrase.accept(["at"]) {
-    edit side = if read_edge(edit phrase) == "start" { change.left } else { change.right }
-    restrict(edit side, Side { or_edge: true })
+    match read_edge(edit phrase) {
+      :start => restrict(edit change.left, Side { or_edge: true })
+      :end => restrict(edit change.right, Side { or_edge: true })
+    }
   } else if not phrase.accept(["everywhere"]) {
     fail phrase.expected("\"before\", \"after\", \"between\", \"at the start\" or \"at the end\"")
   }
@@ -105,29 +136,32 @@ fn restrict(edit side: Side, take condition: Side) {
 }
 
 // Reads what follows "after" or "before". `edge` is the edge of the word that's on that side.
-fn read_side(edit phrase: Phrase, edge: Str) -> Side {
+fn read_side(edit phrase: Phrase, edge: Edge) -> Side {
   runs = read_list(edit phrase, ["and", "or", ","])
-  or_edge = phrase.accept(["or"])
-  if or_edge and not (phrase.accept(["at"]) and read_edge(edit phrase) == edge) {
-    refusal = Unclear {
-      message: "After that \"or\", expected a sound, a class or \"at the {edge}\".",
-    }
-
-    fail if phrase.previous() == "or" { with_hint(refusal, phrase.peek()) } else { refusal }
-  }
-
-  Side { runs, or_edge }
+  if not phrase.accept(["or"]) { return Side { runs } }
+  if not phrase.accept(["at"]) { fail with_hint(unclear_after_or(edge), phrase.peek()) }
+  if read_edge(edit phrase) != edge { fail unclear_after_or(edge) }
+  Side { runs, or_edge: true }
 }
 
-// Reads what follows "at", and returns "start" or "end".
-fn read_edge(edit phrase: Phrase) -> Text {
+fn unclear_after_or(edge: Edge) -> Unclear {
+  Unclear { message: "After that \"or\", expected a sound, a class or \"at the {edge.name}\"." }
+}
+
+// Reads what follows "at".
+fn read_edge(edit phrase: Phrase) -> Edge {
   _ = phrase.accept(["the"])
-  is_start = phrase.accept(["start", "beginning"])
-  if not is_start and not phrase.accept(["end"]) { fail phrase.expected("\"start\" or \"end\"") }
+  edge: Edge = match phrase.peek() {
+    "start" | "beginning" => :start
+    "end" => :end
+    else => fail phrase.expected("\"start\" or \"end\"")
+  }
+
+  phrase.advance()
   if phrase.accept(["of"]) {
     _ = phrase.accept(["a", "the", "every"])
     if not phrase.accept(["word", "words"]) { fail phrase.expected("\"a word\"") }
   }
 
-  if is_start { "start" } else { "end" }
+  edge
 }

@@ -1,6 +1,6 @@
 // Reads the sounds that a direction names, such as "p, t or s+k" and "a voiced stop".
 import unicode
-import ./changes { Pattern, Run, Sounds }
+import ./changes { Edge, Pattern, Run, Sounds, Stress }
 import ./descriptions { class_names }
 import ./nouns { Item, share_nouns }
 import ./phrases { Phrase, Unclear }
@@ -36,14 +36,24 @@ fn starts_pattern(word: Str) -> Bool {
   articles.has(word) or Sound.named(word) is not none or Class.named(word) is not none
 }
 
-fn is_position(word: Str) -> Bool { word is "stressed" | "unstressed" | "initial" | "final" }
+// Where in a word the sounds of a list have to stand.
+pub type Position = stress(Stress) | edge(Edge)
+
+pub table position_named(word: Str) -> Position? {
+  "stressed"   => :stress(:stressed)
+  "unstressed" => :stress(:unstressed)
+  "initial"    => :edge(:start)
+  "final"      => :edge(:end)
+  else         => none
+}
 
 // "a" is an article in "a nasal", but it's the vowel in "every a" and "e a k". In "before a k" it
-// could be either.
-pub fn skip_article(edit phrase: Phrase) {
+// could be either, and is refused.
+pub fn skip_or_refuse_article(edit phrase: Phrase) {
   next = phrase.peek(1)
   last = phrase.previous()
-  is_in_list = articles.has(last) or is_position(last) or Sound.named(last) is not none
+  is_in_list =
+    articles.has(last) or position_named(last) is not none or Sound.named(last) is not none
   may_be_article = phrase.peek() == "a" and not is_in_list
   if may_be_article and Sound.named(next) is some(sound) and Class.consonant.has(sound) {
     fail Unclear {
@@ -52,12 +62,12 @@ pub fn skip_article(edit phrase: Phrase) {
     }
   }
 
-  is_before_noun = Class.from_name(next) is not none or is_position(next)
+  is_before_noun = Class.from_name(next) is not none or position_named(next) is not none
   if articles.has(phrase.peek()) or (may_be_article and is_before_noun) { phrase.advance() }
 }
 
 fn read_item(edit phrase: Phrase) -> Item {
-  skip_article(edit phrase)
+  skip_or_refuse_article(edit phrase)
   var run: List<Pattern> = [read_pattern(edit phrase)]
   while phrase.is_inside_item() {
     phrase.advance()  // A pattern stops inside an item only at a "+".
@@ -95,7 +105,7 @@ fn read_pattern(edit phrase: Phrase) -> Pattern {
 
 // Reads a sound, or a run of sounds with no classes.
 pub fn read_sounds(edit phrase: Phrase, wanted: Str) -> Sounds {
-  skip_article(edit phrase)
+  skip_or_refuse_article(edit phrase)
   var sounds = List<Sound>()
   loop {
     sound = Sound.named(phrase.peek()) else fail with_hint(phrase.expected(wanted), phrase.peek())
