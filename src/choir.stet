@@ -2,7 +2,9 @@
 part proofs/choir
 
 import ./changes { Change, after_change }
-import ./dialects { Dialect, has_followed, is_first_harmed, is_overgrown, is_silenced, survives }
+import ./dialects {
+  Dialect, Harm, does_harm, has_followed, is_first_harmed, is_overgrown, survives,
+}
 import ./said { Said, after_direction, founders_of, speech_of }
 import ./sounds { Form, Sound }
 import ./vocabulary { Meaning }
@@ -31,17 +33,12 @@ pub table Singer | title: Str | section: Section {
 
 pub data Direction { sections: List<Section>, change: Change }
 
-// The direction would have left nothing of this word.
-pub data Silenced { section: Section, meaning: Meaning }
+// A direction would have harmed a word of this section.
+pub data Harmful { section: Section, harm: Harm }
 
-// The direction would have grown this word past the limit.
-pub data Overgrown { section: Section, meaning: Meaning }
-
-// Without the direction that was to be taken back, the later one of this year would have harmed a
-// word, which would then have sounded like `form`.
-pub data Needed { year: Int, harm: Harm, section: Section, meaning: Meaning, form: Form }
-
-pub type Harm = silenced | overgrown
+// Without the direction that was to be taken back, the later one of this year would have been
+// harmful.
+pub data Needed { year: Int, harmful: Harmful }
 
 pub type Choir { dialects: [Dialect; 4], pub readonly score: List<Direction> }
   // Every history follows the score: no direction is skipped, made up or out of order.
@@ -127,14 +124,10 @@ pub fn Choir.conduct(edit self, direction: Direction) {
   claim founders_of(@dialects[0].words) == founders_of((old @dialects)[0].words)
 
   // A refusal names the first word that would have been harmed, and says rightly how.
-  claim if fails Silenced { section, meaning } {
-    is_first_to_refuse(self, direction, section, meaning)
-      and is_silenced(direction.change, @dialect(section).word(meaning).form)
-  }
-
-  claim if fails Overgrown { section, meaning } {
-    is_first_to_refuse(self, direction, section, meaning)
-      and is_overgrown(direction.change, @dialect(section).word(meaning).form)
+  claim if fails Harmful { section, harm } {
+    is_first_to_refuse(self, direction, section, harm.meaning)
+      and harm.form == @dialect(section).word(harm.meaning).form
+      and does_harm(direction.change, harm)
   }
 
   // No word anywhere grows past 40 sounds, unless it has just been given a compound.
@@ -163,12 +156,9 @@ pub fn Choir.conduct(edit self, direction: Direction) {
   }
 
   for section in direction.sections {
-    meaning = @dialect(section).harmed_by(direction.change) else continue
-    if direction.change.apply(@dialect(section).word(meaning).form).is_empty() {
-      fail Silenced { section, meaning }
+    if @dialect(section).first_harm(direction.change) is some(harm) {
+      fail Harmful { section, harm }
     }
-
-    fail Overgrown { section, meaning }
   }
 
   year = @year() + years_per_direction
@@ -226,15 +216,9 @@ pub fn Choir.undo(edit self, year: Int) -> Direction? {
     invariant founders_of(afresh.dialects[0].words) == founders_of(@dialects[0].words)
 
     if at == undone_at { continue }
-    afresh.conduct(direction) catch e {
+    afresh.conduct(direction) catch harmful {
       if at < undone_at { panic("the choir followed this direction before") }
-      (harm, section, meaning) = match e {
-        Silenced(lost) => (Harm.silenced, lost.section, lost.meaning)
-        Overgrown(long) => (Harm.overgrown, long.section, long.meaning)
-      }
-
-      form = afresh.dialect(section).word(meaning).form
-      fail Needed { year: (at + 1) * years_per_direction, harm, section, meaning, form }
+      fail Needed { year: (at + 1) * years_per_direction, harmful }
     }
   }
 
@@ -254,14 +238,12 @@ spec fn would_harm(choir: Choir, undone_at: Int, needed: Needed) -> Bool {
   at = needed.year / 50 - 1
   given = choir.score.get(at) else return false
   earlier = without(choir.score[..at], undone_at)
-  speech = speech_after(founders_of(choir.dialects[0].words), earlier, needed.section)
-  given.sections.has(needed.section)
-    and speech.get(Int(needed.meaning)) is some(said)
-    and said.form == needed.form
-    and match needed.harm {
-      :silenced => is_silenced(given.change, said.form)
-      :overgrown => is_overgrown(given.change, said.form)
-    }
+  Harmful { section, harm } = needed.harmful
+  speech = speech_after(founders_of(choir.dialects[0].words), earlier, section)
+  given.sections.has(section)
+    and speech.get(Int(harm.meaning)) is some(said)
+    and said.form == harm.form
+    and does_harm(given.change, harm)
 }
 
 spec fn without(score: [Direction], at: Int) -> [Direction] {

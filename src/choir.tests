@@ -24,7 +24,11 @@ test "if one section would lose a word, no section follows the direction" {
   var choir = Choir(founding_roots())
   choir.tell([:basses], "turn n into a")
   before = copy choir
-  expect choir.tell(Section.all, "drop vowels") fails Silenced { section: :basses, meaning: :you }
+  expect choir.tell(Section.all, "drop vowels") fails Harmful {
+    section: :basses,
+    harm: Harm { kind: :silenced, meaning: :you, form: [:a, :e] },
+  }
+
   expect choir == before
 }
 
@@ -53,7 +57,7 @@ test "the choir agrees with a plain model" (moves: Moves) {
     }))
 
     if expected.any(words => words.has("")) {
-      expect choir.conduct(given) fails Silenced { .. }
+      expect choir.conduct(given) fails Harmful { harm: Harm { kind: :silenced, .. }, .. }
       expect choir == before
       continue
     }
@@ -63,7 +67,7 @@ test "the choir agrees with a plain model" (moves: Moves) {
     })
 
     if is_too_long {
-      expect choir.conduct(given) fails Overgrown { .. }
+      expect choir.conduct(given) fails Harmful { harm: Harm { kind: :overgrown, .. }, .. }
       expect choir == before
       continue
     }

@@ -42,20 +42,43 @@ pub fn Dialect.word(self, meaning: Meaning) -> read Word {
 // No sound change may grow a word past this many sounds, though a compound may.
 pub const max_sounds = 40
 
-// Finds the first word that the change would wear away to nothing, or grow past the limit.
-pub fn Dialect.harmed_by(self, change: Change) -> Meaning? {
+// A change would wear this word away to nothing, or grow it past the limit. `form` is how the word
+// sounds before that change.
+pub data Harm { kind: HarmKind, meaning: Meaning, form: Form }
+
+pub type HarmKind = silenced | overgrown
+
+// Finds the first word that the change would harm.
+pub fn Dialect.first_harm(self, change: Change) -> Harm? {
   claim (result is none) == survives(self, change)
-  claim if result is some(meaning) { is_first_harmed(self, change, meaning) }
+  claim if result is some(harm) {
+    is_first_harmed(self, change, harm.meaning)
+      and harm.form == @word(harm.meaning).form
+      and does_harm(change, harm)
+  }
 
-  @words.first_where(word => {
-    size = change.apply(word.form).size
-    size == 0 or size > max(word.form.size, max_sounds)
-  })?.meaning
+  for word in @words {
+    kind = harm_to(word.form, change) else continue
+    return Harm { kind, meaning: word.meaning, form: word.form }
+  }
+
+  none
 }
 
-pub spec fn is_silenced(change: Change, form: [Sound]) -> Bool {
-  after_change(change, form).size == 0
+fn harm_to(form: [Sound], change: Change) -> HarmKind? {
+  size = change.apply(form).size
+  if size == 0 { :silenced } else if size > max(form.size, max_sounds) { :overgrown } else { none }
 }
+
+// The change really harms that form, and in that way.
+pub spec fn does_harm(change: Change, harm: Harm) -> Bool {
+  match harm.kind {
+    :silenced => is_silenced(change, harm.form)
+    :overgrown => is_overgrown(change, harm.form)
+  }
+}
+
+spec fn is_silenced(change: Change, form: [Sound]) -> Bool { after_change(change, form).size == 0 }
 
 pub spec fn is_overgrown(change: Change, form: [Sound]) -> Bool {
   after_change(change, form).size > form.size and after_change(change, form).size > 40

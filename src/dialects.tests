@@ -53,5 +53,7 @@ test "the singers cope even when every word has become the same" {
   expect important.count(word => word.form.size == 1) == 1
 }
 
-expect after([]).harmed_by(direction("drop vowels and nasals")) == :mother
-expect after([]).harmed_by(direction("drop vowels")) is none
+expect after([]).first_harm(direction("drop vowels and nasals"))
+  == Harm { kind: :silenced, meaning: :mother, form: [:a, :m, :a] }
+
+expect after([]).first_harm(direction("drop vowels")) is none

@@ -1,9 +1,9 @@
 // One sitting with the choir: understands each of the conductor's lines, and replies to it.
 import ./audience { Audience, Sections, read_audience }
 import ./changes { Change }
-import ./choir { Choir, Direction, Needed, Overgrown, Section, Silenced, years_per_direction }
+import ./choir { Choir, Direction, Harmful, Needed, Section, years_per_direction }
 import ./descriptions { describe }
-import ./dialects { max_sounds, survives }
+import ./dialects { survives }
 import ./directions { read_direction }
 import ./help
 import ./invention { invent_roots }
@@ -11,11 +11,11 @@ import ./layout { name_sections }
 import ./news
 import ./phrases { Phrase, Unclear }
 import ./recitals
+import ./refusals
 import ./song
-import ./sounds { Form, spell }
 import ./survey
 import ./talk
-import ./vocabulary { Meaning, founding_roots }
+import ./vocabulary { founding_roots }
 
 // `led` has the sections that hear a line which isn't addressed to anyone.
 pub type Session {
@@ -49,36 +49,10 @@ pub fn Session.reply(edit self, line: Str) -> Text {
   @obey(edit phrase) catch e {
     match e {
       Unclear(unclear) => "{unclear.message}\n"
-      Silenced(lost) => {
-        word = @quote(lost.section, lost.meaning)
-        refusal(lost.section, "nothing would be left of {word}")
-      }
-      Overgrown(long) => {
-        word = @quote(long.section, long.meaning)
-        refusal(long.section, "{word}, would grow past {max_sounds} sounds")
-      }
-      Needed(needed) => {
-        word = quoted(needed.form, needed.meaning)
-        harm: Text = match needed.harm {
-          :silenced => "leave nothing of {word}"
-          :overgrown => "grow {word}, past {max_sounds} sounds"
-        }
-
-        reason = "without that direction, the one of the year {needed.year} would {harm}"
-        refusal(needed.section, reason)
-      }
+      Harmful(harmful) => refusals.of_direction(harmful)
+      Needed(needed) => refusals.of_undo(needed)
     }
   }
-}
-
-fn Session.quote(self, section: Section, meaning: Meaning) -> Text {
-  quoted(@choir.dialect(section).word(meaning).form, meaning)
-}
-
-fn quoted(form: Form, meaning: Meaning) -> Text { "{spell(form)}, \"{meaning.name}\"" }
-
-fn refusal(section: Section, reason: Str) -> Text {
-  "The {section.name} refuse: {reason}. Nobody's speech has changed.\n"
 }
 
 fn Session.obey(edit self, edit phrase: Phrase) -> Text {
