@@ -12,6 +12,9 @@ import ./words { Step, replayed }
 
 pub const years_per_direction = 50
 
+// The year of the direction that's at this place in a score.
+pub fn year_of(at: Size) -> Int { (at + 1) * years_per_direction }
+
 pub table Section | singular: Str {
   sopranos        | "soprano"
   altos           | "alto"
@@ -32,6 +35,9 @@ pub table Singer | title: Str | section: Section {
 }
 
 pub data Direction { sections: List<Section>, change: Change }
+
+// A direction that has been taken back. `moved` counts the later ones, which now come earlier.
+pub data Undone { direction: Direction, moved: Size }
 
 // A direction would have harmed a word of this section.
 pub data Harmful { section: Section, harm: Harm }
@@ -113,6 +119,12 @@ pub fn Choir.dialect(self, section: Section) -> read Dialect { @dialects[Int(sec
 
 pub fn Choir.year(self) -> Int { @score.size * years_per_direction }
 
+// The place in the score of this year's direction, if there is one.
+fn Choir.place_of(self, year: Int) -> Size? {
+  if year % years_per_direction != 0 or not (0 < year <= @year()) { return none }
+  year / years_per_direction - 1
+}
+
 pub fn Choir.conduct(edit self, direction: Direction) {
   // A direction is refused only if it would silence or overgrow a word, and then it changes
   // nothing.
@@ -161,7 +173,7 @@ pub fn Choir.conduct(edit self, direction: Direction) {
     }
   }
 
-  year = @year() + years_per_direction
+  year = year_of(@score.size)
   for section in Section.all {
     if direction.sections.has(section) { @dialects[Int(section)].follow(direction.change, year) }
   }
@@ -183,9 +195,11 @@ pub fn Choir.conduct(edit self, direction: Direction) {
 
 // Takes back the direction of this year, if there is one, and returns it. The choir starts afresh
 // and follows all the others again, so nothing of that one can linger.
-pub fn Choir.undo(edit self, year: Int) -> Direction? {
+pub fn Choir.undo(edit self, year: Int) -> Undone? {
   claim if succeeds and result is some(undone) {
-    undone == (old @score)[year / 50 - 1] and @score == without(old @score, year / 50 - 1)
+    undone.direction == (old @score)[year / 50 - 1]
+      and @score == without(old @score, year / 50 - 1)
+      and undone.moved == (old @score).size - year / 50
   } else {
     identical(self, old self)
   }
@@ -198,7 +212,7 @@ pub fn Choir.undo(edit self, year: Int) -> Direction? {
   // A section that was never given it keeps every word as it was.
   claim if succeeds and result is some(undone) {
     every section: Section {
-      undone.sections.has(section)
+      undone.direction.sections.has(section)
         or speech_of(@dialect(section).words) == speech_of((old self).dialect(section).words)
     }
   }
@@ -207,9 +221,8 @@ pub fn Choir.undo(edit self, year: Int) -> Direction? {
   claim if fails Needed { year: later, .. } { year < later <= 50 * @score.size }
   claim if fails Needed(needed) { would_harm(self, year / 50 - 1, needed) }
 
-  if year % years_per_direction != 0 { return none }
-  undone_at = year / years_per_direction - 1
-  undone = copy (try @score.get(undone_at))
+  undone_at = try @place_of(year)
+  undone = Undone { direction: @score[undone_at], moved: @score.size - 1 - undone_at }
   var afresh = Choir(@dialects[0].words.map(word => word.root))
   for at, direction in @score {
     invariant afresh.score == without(@score[..at], undone_at)
@@ -218,12 +231,12 @@ pub fn Choir.undo(edit self, year: Int) -> Direction? {
     if at == undone_at { continue }
     afresh.conduct(direction) catch harmful {
       if at < undone_at { panic("the choir followed this direction before") }
-      fail Needed { year: (at + 1) * years_per_direction, harmful }
+      fail Needed { year: year_of(at), harmful }
     }
   }
 
   prove every section: Section {
-    undone.sections.has(section)
+    undone.direction.sections.has(section)
       or speech_of(afresh.dialect(section).words) == speech_of(@dialect(section).words)
   } by {
     unheard_is_not_missed(founders_of(@dialects[0].words), @score, undone_at, section)

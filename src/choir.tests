@@ -119,7 +119,8 @@ test "a direction that's taken back leaves no trace, and other sections keep the
       continue
     }
 
-    expect choir.undo(50 * (at + 1)) == given
+    expect choir.undo(50 * (at + 1))
+      == Undone { direction: given, moved: before.score[at + 1..].size }
     expect choir == never_given
     for section in Section.all {
       expect given.sections.has(section) or choir.spellings(section) == before.spellings(section)

@@ -1,5 +1,5 @@
 // What the conductor hears back after giving a direction.
-import ./choir { Choir, Direction, Section, Singer, years_per_direction }
+import ./choir { Choir, Direction, Section, Singer }
 import ./descriptions { describe }
 import ./dialects { Dialect }
 import ./layout { in_columns, join_with_and, name_sections }
@@ -10,23 +10,23 @@ import ./words { Compound, Word }
 
 // Reports on the direction that the choir has just followed.
 pub fn report(choir: Choir, direction: Direction) -> Text {
-  year = choir.year()
-  var text = "Year {year}. You teach the {name_sections(direction.sections)} to "
+  var text = "Year {choir.year()}. You teach the {name_sections(direction.sections)} to "
     + "{describe(direction.change)}.\n"
 
   // Sections that have the same news are reported together.
-  groups = direction.sections
-    .group_by(section => section_news(choir.dialect(section), year, Singer.mira))
-    .values()
+  groups =
+    direction.sections.group_by(section => section_news(choir, section, Singer.mira)).values()
   for group in groups {
     if groups.size > 1 { text += "\nAmong the {name_sections(group)}:\n" }
-    text += section_news(choir.dialect(group[0]), year, choir.spokesperson(group))
+    text += section_news(choir, group[0], choir.spokesperson(group))
   }
 
   text
 }
 
-fn section_news(dialect: Dialect, year: Int, singer: Singer) -> Text {
+fn section_news(choir: Choir, section: Section, singer: Singer) -> Text {
+  dialect = choir.dialect(section)
+  year = choir.year()
   rows = dialect.words.filter_map(word => {
     row: List<Text> = [
       word.meaning.name,
@@ -44,7 +44,7 @@ fn section_news(dialect: Dialect, year: Int, singer: Singer) -> Text {
     }
   }
 
-  text + tolerated_news(dialect, year) + talk.overheard(dialect, year, year / years_per_direction)
+  text + tolerated_news(dialect, year) + talk.overheard(dialect, year, choir.score.size)
 }
 
 // What this year's sound change made of the word, before any repair. None if it didn't match.

@@ -1,5 +1,5 @@
 // What the singers say when they're asked about their words.
-import ./choir { Choir, Section, years_per_direction }
+import ./choir { Choir, Section, year_of }
 import ./descriptions { describe }
 import ./dialects { Dialect }
 import ./layout { heading, in_columns, indented_table, name_sections }
@@ -60,7 +60,7 @@ pub fn score(choir: Choir, seed: Int?) -> Text {
   if seed is some(number) { text += "seed {number}\n" }
   for at, direction in choir.score {
     text += "{name_sections(direction.sections)}: {describe(direction.change)}"
-      + "  # year {(at + 1) * years_per_direction}\n"
+      + "  # year {year_of(at)}\n"
   }
 
   text

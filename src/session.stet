@@ -215,15 +215,14 @@ fn undo(edit choir: Choir, year: Int) -> Text {
     message: "No direction was given in the year {year}. \"score\" lists them.",
   }
 
-  later = (choir.year() - year) / years_per_direction + 1
-  moved: Text = match later {
+  moved: Text = match undone.moved {
     0 => ""
     1 => "The direction after it now comes {years_per_direction} years earlier.\n"
-    else => "The {later.with_commas()} directions after it now come {years_per_direction} years earlier.\n"
+    else => "The {undone.moved.with_commas()} directions after it now come {years_per_direction} years earlier.\n"
   }
 
-  "It's the year {choir.year()} again. You never taught the {name_sections(undone.sections)} "
-    + "to {describe(undone.change)}.\n{moved}"
+  "It's the year {choir.year()} again. You never taught the {name_sections(undone.direction.sections)} "
+    + "to {describe(undone.direction.change)}.\n{moved}"
 }
 
 fn recount(choir: Choir, edit phrase: Phrase, addressed: Audience) -> Text {
