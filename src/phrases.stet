@@ -25,6 +25,14 @@ pub fn Phrase.previous(self) -> Str {
 
 pub fn Phrase.advance(edit self) { @at += 1 }
 
+// Reads the next word, whatever it is. `wanted` says what should be there, in case the line ends.
+pub fn Phrase.read_word(edit self, wanted: Str) -> Text {
+  if @is_finished() { fail @expected(wanted) }
+  word = copy @peek()
+  @advance()
+  word
+}
+
 // Reads the next word if it's one of these.
 pub fn Phrase.accept(edit self, choices: [Str]) -> Bool {
   is_next = choices.has(@peek())

@@ -79,59 +79,21 @@ fn Session.obey(edit self, edit phrase: Phrase) -> Text {
     return conduct(edit @choir, audience.sections, change)
   }
 
-  if phrase.is_finished() { fail phrase.expected("a direction or a request") }
-  command = copy phrase.peek()
-  phrase.advance()
-  match command {
-    "lead" => {
-      chosen = read_audience(edit phrase)
-        else fail phrase.expected("sopranos, altos, tenors, basses or all")
-      phrase.finish()
-      @led = chosen.sections
-      "You turn to the {name_sections(@led)}.\n"
-    }
+  request = phrase.read_word("a direction or a request")
+  match request {
+    "lead" => @lead(edit phrase)
     "words" => recitals.word_list(@choir, read_last_names(edit phrase, audience).sections)
     "history" | "recount" => recount(@choir, edit phrase, audience)
-    "sing" | "recite" | "song" => {
-      for word in ["the", "old", "song"] { _ = phrase.accept([word]) }
-      singers = read_last_names(edit phrase, audience)
-      singers.answers(@choir, "sings the old song", section => song.recite(@choir, section))
-    }
-    "talk" | "speak" | "listen" => {
-      text = talk.chat(@choir, read_last_names(edit phrase, audience), @chats)
-      @chats += 1
-      text
-    }
+    "sing" | "recite" | "song" => sing(@choir, edit phrase, audience)
+    "talk" | "speak" | "listen" => @chat(read_last_names(edit phrase, audience))
     "dialects" => survey.report(@choir)
     "score" => recitals.score(@choir, @seed)
-    "seed" => {
-      number = read_last_number(edit phrase)
-      @reseed(number)
-      "The founders now speak the vocabulary of seed {number}.\n"
-    }
-    "undo" => {
-      if phrase.accept(["year"]) { return undo(edit @choir, read_last_number(edit phrase)) }
-      phrase.finish()
-      if phrase.has_hash {
-        fail Unclear {
-          message: "A plain \"undo\" takes no comment. To name a direction, type as in \"undo year 100\".",
-        }
-      }
-
-      if @choir.score.is_empty() {
-        fail Unclear { message: "There's no direction to take back." }
-      }
-
-      undo(edit @choir, @choir.year())
-    }
+    "seed" => @reseed(read_last_number(edit phrase))
+    "undo" => undo(edit @choir, edit phrase)
     "help" => help.manual()
     "sounds" => help.sound_chart()
-    "quit" | "exit" => {
-      phrase.finish()
-      @is_over = true
-      "You lay down the baton in the year {@choir.year()}.\n"
-    }
-    else => fail Unclear { message: "The choir doesn't know \"{command}\". Try \"help\"." }
+    "quit" | "exit" => @quit(phrase)
+    else => fail Unclear { message: "The choir doesn't know \"{request}\". Try \"help\"." }
   }
 }
 
@@ -152,7 +114,7 @@ spec fn is_plain_undo(line: Phrase) -> Bool {
 }
 
 // The score's directions were given to the old words, so a seed has to come before them all.
-fn Session.reseed(edit self, seed: Int) {
+fn Session.reseed(edit self, seed: Int) -> Text {
   claim succeeds == (old @choir).score.is_empty()
   claim if succeeds {
     @seed == seed and @choir == Choir(invent_roots(seed)) and @led == old @led
@@ -164,6 +126,27 @@ fn Session.reseed(edit self, seed: Int) {
 
   @seed = seed
   @choir = Choir(invent_roots(seed))
+  "The founders now speak the vocabulary of seed {seed}.\n"
+}
+
+fn Session.lead(edit self, edit phrase: Phrase) -> Text {
+  chosen =
+    read_audience(edit phrase) else fail phrase.expected("sopranos, altos, tenors, basses or all")
+  phrase.finish()
+  @led = chosen.sections
+  "You turn to the {name_sections(@led)}.\n"
+}
+
+fn Session.chat(edit self, audience: Audience) -> Text {
+  text = talk.chat(@choir, audience, @chats)
+  @chats += 1
+  text
+}
+
+fn Session.quit(edit self, phrase: Phrase) -> Text {
+  phrase.finish()
+  @is_over = true
+  "You lay down the baton in the year {@choir.year()}.\n"
 }
 
 // A request may also name its audience at the end, as in "words altos".
@@ -210,7 +193,25 @@ fn conduct(edit choir: Choir, sections: [Section], change: Change) -> Text {
   news.report(choir, direction) + if groups == groups_before { "" } else { survey.headline(groups) }
 }
 
-fn undo(edit choir: Choir, year: Int) -> Text {
+fn undo(edit choir: Choir, edit phrase: Phrase) -> Text {
+  if phrase.accept(["year"]) { return undo_year(edit choir, read_last_number(edit phrase)) }
+  phrase.finish()
+
+  // The score prints "# year 100", so a comment may well name another direction than the last.
+  if phrase.has_hash {
+    fail Unclear {
+      message: "A plain \"undo\" takes no comment. To name a direction, type as in \"undo year 100\".",
+    }
+  }
+
+  if choir.score.is_empty() {
+    fail Unclear { message: "There's no direction to take back." }
+  }
+
+  undo_year(edit choir, choir.year())
+}
+
+fn undo_year(edit choir: Choir, year: Int) -> Text {
   undone = choir.undo(year) else fail Unclear {
     message: "No direction was given in the year {year}. \"score\" lists them.",
   }
@@ -225,13 +226,16 @@ fn undo(edit choir: Choir, year: Int) -> Text {
     + "to {describe(undone.direction.change)}.\n{moved}"
 }
 
+fn sing(choir: Choir, edit phrase: Phrase, addressed: Audience) -> Text {
+  for word in ["the", "old", "song"] { _ = phrase.accept([word]) }
+  singers = read_last_names(edit phrase, addressed)
+  singers.answers(choir, "sings the old song", section => song.recite(choir, section))
+}
+
 fn recount(choir: Choir, edit phrase: Phrase, addressed: Audience) -> Text {
   // At the end of the line, "of" is the word itself, which the choir may well have.
   if not phrase.peek(1).is_empty() { _ = phrase.accept(["of"]) }
-  if phrase.is_finished() { fail phrase.expected("a word, as in \"history moon\"") }
-  wanted = copy phrase.peek()
-  phrase.advance()
-
+  wanted = phrase.read_word("a word, as in \"history moon\"")
   audience = read_last_names(edit phrase, addressed)
   text = audience.answers(
     choir,
