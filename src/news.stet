@@ -13,38 +13,47 @@ pub fn report(choir: Choir, direction: Direction) -> Text {
   var text = "Year {choir.year()}. You teach the {name_sections(direction.sections)} to "
     + "{describe(direction.change)}.\n"
 
-  // Sections that have the same news are reported together.
-  groups =
-    direction.sections.group_by(section => section_news(choir, section, Singer.mira)).values()
-  for group in groups {
-    if groups.size > 1 { text += "\nAmong the {name_sections(group)}:\n" }
-    text += section_news(choir, group[0], choir.spokesperson(group))
+  // Sections that have the same news are reported together, and one singer speaks for them all.
+  groups = direction.sections.group_by(section => section_news(choir, section))
+  for news, sections in groups {
+    if groups.size > 1 { text += "\nAmong the {name_sections(sections)}:\n" }
+    text += news.told_by(choir.spokesperson(sections))
   }
 
   text
 }
 
-fn section_news(choir: Choir, section: Section, singer: Singer) -> Text {
+// One section's news, in the order that it's printed. A complaint still lacks its singer's name.
+type News { alterations: Text, complaints: List<Text> = [], remarks: Text = "" }
+
+fn News.told_by(self, singer: Singer) -> Text {
+  complaints = @complaints.map(words => "{singer.title} complains: {words}")
+  "{@alterations}{complaints.join("")}{@remarks}"
+}
+
+fn section_news(choir: Choir, section: Section) -> News {
   dialect = choir.dialect(section)
   year = choir.year()
-  rows = dialect.words.filter_map(word => {
-    row: List<Text> = [
-      word.meaning.name,
-      "{spell(word.form_before(year))} > {spell(try shifted_in(word, year))}",
-    ]
-    some(row)
-  })
-
-  if rows.is_empty() { return "No word matches, so their speech stays as it was.\n" }
-
-  var text = "It alters {rows.size.with_noun("word", "words")}:\n" + in_columns(rows)
+  var rows = List<List<Text>>(), complaints = List<Text>()
   for word in dialect.words {
+    if shifted_in(word, year) is some(form) {
+      rows.push([word.meaning.name, "{spell(word.form_before(year))} > {spell(form)}"])
+    }
+
     if word.steps.last() is some(step) and step.year == year and step.cause is :compound(compound) {
-      text += repair_news(word, compound, singer)
+      complaints.push(repair_news(word, compound))
     }
   }
 
-  text + tolerated_news(dialect, year) + talk.overheard(dialect, year, choir.score.size)
+  if rows.is_empty() {
+    return News { alterations: "No word matches, so their speech stays as it was.\n" }
+  }
+
+  News {
+    alterations: "It alters {rows.size.with_noun("word", "words")}:\n" + in_columns(rows),
+    complaints,
+    remarks: tolerated_news(dialect, year) + talk.overheard(dialect, year, choir.score.size),
+  }
 }
 
 // What this year's sound change made of the word, before any repair. None if it didn't match.
@@ -52,9 +61,9 @@ fn shifted_in(word: Word, year: Int) -> Form? {
   word.steps.last_items(2).first_where(step => step.year == year and step.cause is :change(_))?.form
 }
 
-fn repair_news(word: Word, compound: Compound, singer: Singer) -> Text {
+fn repair_news(word: Word, compound: Compound) -> Text {
   shared = spell(word.form[compound.prefix.size..])
-  "{singer.title} complains: \"{complaint(compound.rival, word.meaning)}\"\n"
+  "\"{complaint(compound.rival, word.meaning)}\"\n"
     + "  Both {compound.rival.name} and {word.meaning.name} are {shared}, so they coin "
     + "{spell(word.form)}, \"{word.gloss()}\".\n"
 }
