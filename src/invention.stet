@@ -7,6 +7,11 @@ import ./vocabulary { Meaning }
 // The sounds that the founders use.
 type Inventory { consonants: List<Sound>, vowels: List<Sound> }
 
+// How often the second word of an important pair is tried as a near twin of the first. It's below 1
+// because every twin of a root might be in use already, and the search would then never end. The
+// exact number is arbitrary, but another would give some seeds other words, and spoil saved scores.
+const twin_chance = 0.98
+
 // Returns a different form for each word, in the order of `Meaning.all`.
 pub fn invent_roots(seed: Int) -> List<Form> {
   claim result.size == Meaning.all.size
@@ -24,7 +29,7 @@ pub fn invent_roots(seed: Int) -> List<Form> {
     // Important words come in pairs, such as sun and moon. Most pairs begin one sound apart, so
     // that they can collide.
     is_important = Meaning.all[roots.size].is_important()
-    root = if is_important and roots.size % 2 == 1 and rng.chance(0.98) {
+    root = if is_important and roots.size % 2 == 1 and rng.chance(twin_chance) {
       inventory.near_twin(roots[roots.size - 1], edit rng)
     } else {
       inventory.new_root(if is_important { long_shapes } else { short_shapes }, edit rng)
