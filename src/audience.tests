@@ -1,5 +1,5 @@
-import ./helpers { replies }
 import ./session { Session }
+import ./testing/typing { transcript }
 
 // The words that an address is made of, and the section that each one names.
 table Call | word: Str  | section: Section? {
@@ -42,7 +42,7 @@ test "singers and sections are called by name, to be taught or to recount a word
     "history",
     "score",
   ]
-  expect replies(lines) == """
+  expect transcript(lines) == """
     Year 50. You teach the sopranos and basses to raise every e before n.
     It alters 1 word:
       moon  sena > sina

@@ -1,8 +1,8 @@
-import ./drawn { Dense, Drawn, Letter, alone, form_of }
-import ./helpers { direction }
 import ./model
 import ./phonetics
 import ./sounds { spell }
+import ./testing/drawn_changes { Dense, Drawn, Letter, alone, form_of }
+import ./testing/typing { direction }
 
 fn after(change: Change, word: Str) -> Text { spell(change.apply(pronounce(word))) }
 

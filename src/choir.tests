@@ -1,6 +1,7 @@
-import ./helpers { Moves, direction }
 import ./model
 import ./sounds { spell }
+import ./testing/drawn_moves { Moves }
+import ./testing/typing { direction }
 import ./vocabulary { founding_roots }
 
 fn Choir.spellings(self, section: Section) -> List<Text> {

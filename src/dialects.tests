@@ -1,5 +1,5 @@
-import ./helpers { direction }
 import ./sounds { spell }
+import ./testing/typing { direction }
 import ./vocabulary { founding_roots }
 
 fn after(lines: [Str]) -> Dialect {

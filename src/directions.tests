@@ -1,24 +1,14 @@
 import ./changes { Pattern, Run }
 import ./descriptions { describe }
-import ./drawn { Drawn }
-import ./helpers { replies }
 import ./lists { letters_of, meant, spelled_out }
 import ./model
 import ./phonetics
 import ./sounds { Class, Sound }
+import ./testing/drawn_changes { Drawn }
+import ./testing/typing { direction, heard, transcript }
 import ./wording { meaning_of }
 
-fn read(line: Str) -> Change {
-  var phrase = Phrase(line)
-  read_direction(edit phrase) else fail Unclear { message: "no verb" }
-}
-
-// How a line was understood, or why it wasn't.
-fn heard(line: Str) -> Text {
-  describe(read(line)) catch e { e.message }
-}
-
-expect read("raise every vowel before a nasal") == Change {
+expect direction("raise every vowel before a nasal") == Change {
   action: :shift(:raise),
   targets: [[:classes([:vowel])]],
   right: Side { runs: [[:classes([:nasal])]] },
@@ -118,8 +108,8 @@ test "brackets round a whole run change nothing, and any others are refused" {
   )
   marked = line.replace("+", " + ").replace(",", " ,").words().list()
   words = marked.map(word => "{word.trim_prefix("[").trim_suffix("]")}")
-  plain = read(words.join(" "))
-  expect read(line) == plain
+  plain = direction(words.join(" "))
+  expect direction(line) == plain
 
   for first in 1..words.size {
     for end in first + 1..=words.size {
@@ -129,9 +119,9 @@ test "brackets round a whole run change nothing, and any others are refused" {
         bracketed = "[{space}{words[first..end].join(" ")}{space}]"
         typed = "{words[..first].join(" ")} {bracketed} {words[end..].join(" ")}"
         if is_whole_run {
-          expect read(typed) == plain
+          expect direction(typed) == plain
         } else {
-          expect read(typed) fails Unclear { .. }
+          expect direction(typed) fails Unclear { .. }
         }
       }
     }
@@ -153,7 +143,7 @@ test "brackets that don't pair off round one run are refused" {
     "[s+voiceless] [stop+u]",
     "(s+p)",
   )
-  expect read("drop {list}") fails Unclear { .. }
+  expect direction("drop {list}") fails Unclear { .. }
 }
 
 expect heard("drop [k]").ends_with("but found \"[k]\".")
@@ -237,7 +227,7 @@ fn meant_by(terms: [Term]) -> List<Text>? {
 
 // The letters that the direction's last list stands for, or none if the direction is refused.
 fn last_list(line: Str) -> List<Text>? {
-  change = read(line) catch _ { return none }
+  change = direction(line) catch _ { return none }
   runs = if change.right.is_free() { copy change.targets } else { copy change.right.runs }
   Sound.all
     .filter(sound => runs.any(run => run is [pattern] and pattern.has(sound)))
@@ -294,9 +284,9 @@ test "no sound that's typed is left out, and just an \"a\" that could be an arti
             == "Is \"{pair}\" one sound or two? Leave out \"a\", or put a comma or \"+\" between them."
         } else if is_list {
           typed: List<Text> = ["e", first, second]
-          expect sounds_named(read(line)) == typed.sorted()
+          expect sounds_named(direction(line)) == typed.sorted()
         } else {
-          expect read(line) fails Unclear { .. }
+          expect direction(line) fails Unclear { .. }
         }
       }
     }
@@ -314,7 +304,7 @@ fn letters_named(change: Change) -> List<List<List<Set<Text>>>> {
 
 // Puts the list in a direction, where `frame` has a _, and checks what's heard and what's printed.
 fn expect_list_meant(frame: Str, items: [Text], joiner: Str) {
-  change = read(frame.replace("_", items.join(joiner)))
+  change = direction(frame.replace("_", items.join(joiner)))
   named = letters_named(change).first_where(list => list.size > 1) else panic("no list")
   expect named == meant(items).map(item => item.split('+').map(part => Set.of(letters_of(part))))
   expect_read_back(change)
@@ -369,11 +359,11 @@ fn expect_read_back(change: Change) {
   if model.misworded(change) is some(refusal) {
     expect heard(describe(change)).starts_with(refusal)
   } else {
-    expect read(describe(change)) == spelled_out(change)
-    expect letters_named(read(describe(change))) == letters_named(change)
+    expect direction(describe(change)) == spelled_out(change)
+    expect letters_named(direction(describe(change))) == letters_named(change)
 
     // An older score has no brackets.
-    expect read(describe(change).replace("[", "").replace("]", "")) == spelled_out(change)
+    expect direction(describe(change).replace("[", "").replace("]", "")) == spelled_out(change)
   }
 }
 
@@ -434,7 +424,7 @@ test "every shape of insertion is printed as it's meant, and read as it's printe
 }
 
 // Worked by hand, so that the wording is tied to real words and not just to a Change.
-fn said(line: Str, word: Str) -> Text { model.changed(read(line), word) }
+fn said(line: Str, word: Str) -> Text { model.changed(direction(line), word) }
 
 test said {
   "drop t after s", "tsatstast"                   => "tsatsas"
@@ -469,7 +459,7 @@ test "a direction is taken in other words and punctuation, or refused with the r
     "drop p before t or ai",
     "score",
   ]
-  expect replies(lines) == """
+  expect transcript(lines) == """
     Year 50. You teach the whole choir to drop every h at the start.
     It alters 2 words:
       dog  huro > uro  cold  hil > il

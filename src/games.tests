@@ -2,8 +2,6 @@
 import ./changes { Action, Change, Pattern, Run, Side, Stress }
 import ./choir { Direction, Section }
 import ./descriptions { describe }
-import ./drawn { alone }
-import ./helpers { Common, Move, Seats, sections_of }
 import ./lists { spelled_out }
 import ./model
 import ./phonetics
@@ -12,6 +10,8 @@ import ./reports { expect_news }
 import ./session { Session }
 import ./sounds { Sound }
 import ./speech { Entry, Speech, followed, forms, founded }
+import ./testing/drawn_changes { alone }
+import ./testing/drawn_moves { Common, Move, Seats, sections_of }
 import ./wording { meaning_of }
 
 // Something that the conductor does before a move. `undo_year` picks one of the years so far.

@@ -1,5 +1,5 @@
-import ./helpers { direction, replies }
 import ./phonetics
+import ./testing/typing { direction, transcript }
 
 test "the manual names every verb" { expect manual().contains(each(Verb.all).name) }
 
@@ -50,7 +50,7 @@ test "the manual and the chart are printed, and a request that isn't clear gets 
     "exit",
     "score",
   ]
-  expect replies(lines) == """
+  expect transcript(lines) == """
     A direction is a verb, the sounds to change, and where. It takes 50 years.
       raise every vowel before a nasal      voice every stop between vowels
       drop unstressed vowels at the end     soften p, t and k after a vowel

@@ -1,5 +1,5 @@
 // Whole sittings with lines that could be read in two ways, as the owner gave them.
-import ./helpers { replies }
+import ./testing/typing { transcript }
 
 test "a run that is listed with single sounds is printed in brackets" {
   lines: List<Str> = [
@@ -10,7 +10,7 @@ test "a run that is listed with single sounds is printed in brackets" {
     "insert e at the start before s+p, s+t or s+k",
     "score",
   ]
-  expect replies(lines) == """
+  expect transcript(lines) == """
     Year 50. You teach the whole choir to drop every e at the start.
     It alters 1 word:
       star  eski > ski
@@ -57,7 +57,7 @@ test "brackets follow the article or the stress, and an edge is no item" {
     "tenors: history river",
     "score",
   ]
-  expect replies(lines) == """
+  expect transcript(lines) == """
     Year 50. You teach the altos to drop every unstressed [u+k] and o at the end.
     It alters 9 words:
       bread  pano > pan  dog   huro > hur  wolf  uro > ur    fish   lipo > lip
@@ -140,7 +140,7 @@ test "a score is read with or without its brackets" {
     "basses: history wind",
     "score",
   ]
-  expect replies(lines) == """
+  expect transcript(lines) == """
     Year 50. You teach the whole choir to devoice every d after i or a [vowel+nasal].
     It alters 1 word:
       river  rinda > rinta
@@ -200,7 +200,7 @@ test "a linguist's marks are refused in a direction" {
     "history sun*",
     "score",
   ]
-  expect replies(lines) == """
+  expect transcript(lines) == """
     The choir doesn't know the mark "#". Say it in words.
 
     The choir doesn't know the mark "#". Say it in words.
@@ -256,7 +256,7 @@ test "\"a\" before a consonant is refused where it could be an article" {
     "raise o before a nasal",
     "score",
   ]
-  expect replies(lines) == """
+  expect transcript(lines) == """
     Is "a t" one sound or two? Leave out "a", or put a comma or "+" between them.
 
     Is "a w" one sound or two? Leave out "a", or put a comma or "+" between them.
@@ -308,7 +308,7 @@ test "a word of one capital letter is refused in a direction" {
     "Basses: Turn s into SH Before k  # S",
     "score",
   ]
-  expect replies(lines) == """
+  expect transcript(lines) == """
     Is "N" a sound or a class? Type a sound in small letters, and a class by its name.
 
     Is "V" a sound or a class? Type a sound in small letters, and a class by its name.
@@ -345,7 +345,7 @@ test "a plain undo with a comment is refused" {
     "undo",
     "score",
   ]
-  expect replies(lines) == """
+  expect transcript(lines) == """
     A plain "undo" takes no comment. To name a direction, type as in "undo year 100".
 
     Year 50. You teach the whole choir to turn every a+u into o.

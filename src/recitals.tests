@@ -1,4 +1,4 @@
-import ./helpers { replies }
+import ./testing/typing { transcript }
 
 test "the word list is of those who are named or led, until the conductor quits" {
   lines: List<Str> = [
@@ -11,7 +11,7 @@ test "the word list is of those who are named or led, until the conductor quits"
     "quit",
     "drop k",
   ]
-  expect replies(lines) == """
+  expect transcript(lines) == """
     The words of the whole choir in the year 0 (* is important):
       sun*     sina   moon*      sena   water*   tela  fire*    dela
       day*     kiru   night*     tiru   mother*  ama   father*  aba

@@ -1,5 +1,5 @@
 // Whole sittings with runs of sounds, as the owner gave them.
-import ./helpers { replies }
+import ./testing/typing { transcript }
 
 test "a run is a target or a condition, and shares no noun" {
   lines: List<Str> = [
@@ -10,7 +10,7 @@ test "a run is a target or a condition, and shares no noun" {
     "history stone",
     "score",
   ]
-  expect replies(lines) == """
+  expect transcript(lines) == """
     Year 50. You teach the whole choir to front every back vowel before a consonant+i.
     It alters 4 words:
       give  domi > dömi  steal  dumi > dümi  reed  suli > süli  salt  soli > söli
@@ -69,7 +69,7 @@ test "sounds fuse and split" {
     "history star",
     "score",
   ]
-  expect replies(lines) == """
+  expect transcript(lines) == """
     Year 50. You teach the whole choir to turn every a+u into o.
     It alters 1 word:
       wind  fau > fo
@@ -124,7 +124,7 @@ test "the leftmost match wins, and then the longest" {
     "history wind",
     "history river",
   ]
-  expect replies(lines) == """
+  expect transcript(lines) == """
     Year 50. You teach the whole choir to turn every a+u into a+a+a.
     It alters 1 word:
       wind  fau > faaa
@@ -183,7 +183,7 @@ test "neighbors swap, and a verb acts on each sound of a run" {
     "tenors: history ash",
     "score",
   ]
-  expect replies(lines) == """
+  expect transcript(lines) == """
     Year 50. You teach the altos to swap every vowel+liquid at the end.
     It alters 4 words:
       tree  gor > gro  honey  mel > mle  sea  mor > mro  cold  hil > hli
@@ -246,7 +246,7 @@ test "sounds are inserted, and may make words collide" {
     "history wolf",
     "score",
   ]
-  expect replies(lines) == """
+  expect transcript(lines) == """
     Year 50. You teach the whole choir to drop every e at the start.
     It alters 1 word:
       star  eski > ski
@@ -316,7 +316,7 @@ test "a word may grow to 40 sounds, and no further" {
     "insert h after a vowel at the end",
     "score",
   ]
-  expect replies(lines) == """
+  expect transcript(lines) == """
     Year 50. You teach the basses to turn every f+a+u into ö+ö+ö+ö+ö at the start at the end.
     It alters 1 word:
       wind  fau > ööööö
@@ -344,8 +344,8 @@ test "a word may grow to 40 sounds, and no further" {
 }
 
 test "a \"+\" outside a direction is read as it always was" {
-  expect replies(["seed +5"]) == "The founders now speak the vocabulary of seed 5.\n"
-  expect replies(["history a+i"]).starts_with("\"a+i\" is no word of the whole choir.")
+  expect transcript(["seed +5"]) == "The founders now speak the vocabulary of seed 5.\n"
+  expect transcript(["history a+i"]).starts_with("\"a+i\" is no word of the whole choir.")
 }
 
 test "a line that's refused gets its reason, and stays off the score" {
@@ -362,7 +362,7 @@ test "a line that's refused gets its reason, and stays off the score" {
     "drop m+i",
     "score",
   ]
-  expect replies(lines) == """
+  expect transcript(lines) == """
     Expected a sound or a class ("sounds" lists them), but found "ai".
     Join sounds with "+", as in a+i.
 

@@ -1,18 +1,12 @@
 import ./choir { Singer }
-import ./helpers { Moves }
 import ./model
+import ./testing/drawn_moves { Moves }
+import ./testing/typing { last_reply }
 import ./vocabulary { Meaning }
 import ./wording { meaning_of }
 
-// The reply to the last of these lines.
-fn play(lines: [Str]) -> Text {
-  var session = Session(), reply = ""
-  for line in lines { reply = session.reply(line) }
-  reply
-}
-
 test "a direction reports the altered words, the complaints and the compounds" {
-  expect play(["raise e before n"]) == """
+  expect last_reply(["raise e before n"]) == """
     Year 50. You teach the whole choir to raise every e before n.
     It alters 1 word:
       moon  sena > sina
@@ -26,31 +20,35 @@ test "a direction reports the altered words, the complaints and the compounds" {
 }
 
 test "singers don't complain again of a collision that they've repaired" {
-  reply = play(["raise e before n", "turn w into v"])
+  reply = last_reply(["raise e before n", "turn w into v"])
   expect reply.contains("It alters 3 words:") and not reply.contains("complains")
 }
 
 test "harmless homophones are mentioned once" {
-  expect play(["raise o before l"]).contains("Nobody minds that suli now means reed and salt.\n")
-  expect not play(["raise o before l", "raise i o u"]).contains("reed and salt")
+  expect last_reply(["raise o before l"])
+    .contains("Nobody minds that suli now means reed and salt.\n")
+  expect not last_reply(["raise o before l", "raise i o u"]).contains("reed and salt")
 }
 
 test "a line that's refused takes no time" {
   refused = each("drop vowels and nasals", "raise every stop", "drop", "dance")
-  expect play([refused, "drop z"]).starts_with("Year 50.")
+  expect last_reply([refused, "drop z"]).starts_with("Year 50.")
 }
 
-expect play(["drop z"]).contains("No word matches")
+expect last_reply(["drop z"]).contains("No word matches")
 
-expect play(["drop vowels and nasals"])
+expect last_reply(["drop vowels and nasals"])
   .starts_with("The sopranos refuse: nothing would be left of ama")
 
-expect play(["raise every stop"]).contains("could never alter a word")
-expect play(["drop unstressed initial vowels"]).contains("could never alter a word")
-expect play(["drop unstressed initial vowels at the end"]).contains("could never alter a word")
-expect play(["raise stressed vowels after a vowel"]).contains("could never alter a word")
-expect play(["dance\u{1b}"]) == "The choir doesn't know \"dance\u{fffd}\". Try \"help\".\n"
-expect play(["  # a comment"]) == ""
+expect last_reply(["raise every stop"]).contains("could never alter a word")
+expect last_reply(["drop unstressed initial vowels"]).contains("could never alter a word")
+
+expect last_reply(["drop unstressed initial vowels at the end"])
+  .contains("could never alter a word")
+
+expect last_reply(["raise stressed vowels after a vowel"]).contains("could never alter a word")
+expect last_reply(["dance\u{1b}"]) == "The choir doesn't know \"dance\u{fffd}\". Try \"help\".\n"
+expect last_reply(["  # a comment"]) == ""
 
 test "a direction that could match only a word of one sound is refused" {
   line = each(
@@ -61,28 +59,28 @@ test "a direction that could match only a word of one sound is refused" {
     "raise initial final stops",
     "turn stressed e into i after a vowel or at the start, at the end",
   )
-  expect play([line])
+  expect last_reply([line])
     == "That would match only a word of one sound. For either end, give two directions.\n"
-  expect play([line, "score"]) == "# The score: 0 directions so far.\n"
+  expect last_reply([line, "score"]) == "# The score: 0 directions so far.\n"
 }
 
 test "\"labial and velar stops\" are all stops" {
   line = "soften labial and velar stops"
-  expect not play([line]).contains("lifo > liho")
-  expect play([line]).starts_with("""
+  expect not last_reply([line]).contains("lifo > liho")
+  expect last_reply([line]).starts_with("""
     Year 50. You teach the whole choir to soften every labial stop and velar stop.
     It alters 21 words:
     """)
-  expect play([line, "history snake"]).ends_with("Today we say sulilifo, \"reed-snake\".\n")
-  expect play([line, "history fish"])
+  expect last_reply([line, "history snake"]).ends_with("Today we say sulilifo, \"reed-snake\".\n")
+  expect last_reply([line, "history fish"])
     .contains("  year 50  lifo  soften every labial stop and velar stop\n")
 }
 
 test "\"voiced and voiceless stops\" are all stops" {
   line = "drop voiced and voiceless stops at the end"
-  expect not play([line]).contains("mel > me")
-  expect play([line]).contains("It alters 5 words:")
-  expect play([line, "score"]) == """
+  expect not last_reply([line]).contains("mel > me")
+  expect last_reply([line]).contains("It alters 5 words:")
+  expect last_reply([line, "score"]) == """
     # The score: 1 direction so far.
     whole choir: drop every voiced stop and voiceless stop at the end  # year 50
 
@@ -109,55 +107,58 @@ test "a shared noun is spelled out, and an item that stands alone is kept apart"
     ("drop labial and velar voiced stops", "drop every labial stop and velar voiced stop"),
     ("drop a between labial and velar stops", "drop every a between a labial and a velar stop"),
   )
-  expect play([typed]).starts_with("Year 50. You teach the whole choir to {printed}.\n")
-  expect play([typed, "score"]).contains("whole choir: {printed}  # year 50\n")
-  expect play([printed]) == play([typed])
+  expect last_reply([typed]).starts_with("Year 50. You teach the whole choir to {printed}.\n")
+  expect last_reply([typed, "score"]).contains("whole choir: {printed}  # year 50\n")
+  expect last_reply([printed]) == last_reply([typed])
 }
 
-expect play(["voice labials and velar stops", "history snake"])
+expect last_reply(["voice labials and velar stops", "history snake"])
   .contains("  year 50  livo  voice every labial consonant and velar stop\n")
 
 test "a line can be addressed to some sections" {
   line = each("altos, basses: drop h", "tell the bass and Edda to drop h", "Orso, Noor, drop h")
-  expect play([line]).starts_with("Year 50. You teach the altos and basses to drop every h.\n")
-  expect play([line, "drop z"]).starts_with("Year 100. You teach the whole choir")
+  expect last_reply([line])
+    .starts_with("Year 50. You teach the altos and basses to drop every h.\n")
+  expect last_reply([line, "drop z"]).starts_with("Year 100. You teach the whole choir")
 }
 
 test "\"all the altos\" are just the altos" {
-  expect play(["tell all the altos to drop h"]).starts_with("Year 50. You teach the altos to")
-  expect play(["all basses: drop h"]).starts_with("Year 50. You teach the basses to")
-  expect play(["lead all the tenors"]) == "You turn to the tenors.\n"
-  expect play(["all the choir: drop h"]).starts_with("Year 50. You teach the whole choir to")
+  expect last_reply(["tell all the altos to drop h"]).starts_with("Year 50. You teach the altos to")
+  expect last_reply(["all basses: drop h"]).starts_with("Year 50. You teach the basses to")
+  expect last_reply(["lead all the tenors"]) == "You turn to the tenors.\n"
+  expect last_reply(["all the choir: drop h"]).starts_with("Year 50. You teach the whole choir to")
 }
 
 test "a line that names both the whole choir and a part of it is refused" {
   line = each("the bass choir: drop h", "altos all drop h", "tell Tam and Ivo all to drop h")
-  expect play([line]) == "That names both the whole choir and a part of it. Name just one.\n"
+  expect last_reply([line]) == "That names both the whole choir and a part of it. Name just one.\n"
 }
 
 test "the sections that are led hear the lines that follow" {
-  expect play(["lead tenors", "drop h"]).starts_with("Year 50. You teach the tenors to")
-  expect play(["lead tenors", "altos: drop h"]).starts_with("Year 50. You teach the altos to")
-  expect play(["lead tenors", "lead all", "drop h"]).starts_with("Year 50. You teach the whole")
-  expect play(["lead tenors", "lead altos tubas", "drop h"]).contains("You teach the tenors to")
+  expect last_reply(["lead tenors", "drop h"]).starts_with("Year 50. You teach the tenors to")
+  expect last_reply(["lead tenors", "altos: drop h"]).starts_with("Year 50. You teach the altos to")
+  expect last_reply(["lead tenors", "lead all", "drop h"])
+    .starts_with("Year 50. You teach the whole")
+  expect last_reply(["lead tenors", "lead altos tubas", "drop h"])
+    .contains("You teach the tenors to")
 }
 
 test "sections whose news differs are reported apart" {
-  reply = play(["altos: drop h", "drop h"])
+  reply = last_reply(["altos: drop h", "drop h"])
   expect reply.contains("Among the sopranos, tenors and basses:\nIt alters 3 words:\n")
   expect reply.contains("Among the altos:\nNo word matches")
 }
 
 test "the word list has a column for each dialect" {
-  rows = play(["altos: drop h", "words"]).lines().map(line => line.words().list().join(" "))
+  rows = last_reply(["altos: drop h", "words"]).lines().map(line => line.words().list().join(" "))
   expect rows[1] == "sopranos+tenors+basses altos"
   expect rows.has("dog* huro uro") and rows.has("wolf* uro goruro") and rows.has("cold hil il")
-  expect not play(["altos: drop h", "words altos"]).contains("huro")
+  expect not last_reply(["altos: drop h", "words altos"]).contains("huro")
 }
 
 test "a singer recounts a word, by its meaning or by its sound" {
   request = each("Tam, history of moon", "ask tam to recount tiružina", "history tiruzhina Tam")
-  expect play(["raise e before n", "drop h", "turn s into zh between vowels", request]) == """
+  expect last_reply(["raise e before n", "drop h", "turn s into zh between vowels", request]) == """
     Tam recounts it for the tenors:
       year 0    sena      the founders' word for "moon"
       year 50   sina      raise every e before n
@@ -168,12 +169,12 @@ test "a singer recounts a word, by its meaning or by its sound" {
     """
 }
 
-expect play(["raise o before l", "history suli"]).count("Today we say suli") == 2
-expect play(["turn m into f", "history of"]).ends_with("Today we say of, \"mouth\".\n")
-expect play(["turn m into f", "history of of"]).ends_with("Today we say of, \"mouth\".\n")
-expect play(["altos: drop h", "history dog"]).count("recounts it") == 2
+expect last_reply(["raise o before l", "history suli"]).count("Today we say suli") == 2
+expect last_reply(["turn m into f", "history of"]).ends_with("Today we say of, \"mouth\".\n")
+expect last_reply(["turn m into f", "history of of"]).ends_with("Today we say of, \"mouth\".\n")
+expect last_reply(["altos: drop h", "history dog"]).count("recounts it") == 2
 
-expect play(["altos: drop h", "altos: history huro"])
+expect last_reply(["altos: drop h", "altos: history huro"])
   .starts_with("\"huro\" is no word of the altos")
 
 // Follows the printed rows with the model, as a reader would with a pencil.
@@ -218,12 +219,12 @@ test "replaying any word's printed history gives the word in the printed list" (
 
 test "any singer recites the song" {
   singer = each(Singer.all)
-  expect play(["ask {singer.title} to recite the old song"])
+  expect last_reply(["ask {singer.title} to recite the old song"])
     .starts_with("{singer.title} sings the old song for the {singer.section.name}:\n  sina mor")
 }
 
 test "everyday talk shows each dialect, and what the others mishear" {
-  expect play(["basses: voice stops between vowels", "Mira and Orso, talk"]).starts_with("""
+  expect last_reply(["basses: voice stops between vowels", "Mira and Orso, talk"]).starts_with("""
     "Good day, friend!"
       Mira (soprano):  bo kiru taku
       Orso (bass):     bo kiru tagu
@@ -232,45 +233,47 @@ test "everyday talk shows each dialect, and what the others mishear" {
     """)
 }
 
-expect play(["talk"]) != play(["talk", "talk"])
-expect not play(["raise o before l", "talk", "talk", "talk", "talk"]).contains("stare")
+expect last_reply(["talk"]) != last_reply(["talk", "talk"])
+expect not last_reply(["raise o before l", "talk", "talk", "talk", "talk"]).contains("stare")
 
 test "a split is announced, and so is a reunion" {
-  expect play(["altos: turn w into v"]).ends_with("2 dialects: sopranos+tenors+basses, altos.\n")
-  expect not play(["altos: turn w into v", "altos: drop h"]).contains("dialects")
-  expect play(["altos: turn w into v", "turn w into v"])
+  expect last_reply(["altos: turn w into v"])
+    .ends_with("2 dialects: sopranos+tenors+basses, altos.\n")
+  expect not last_reply(["altos: turn w into v", "altos: drop h"]).contains("dialects")
+  expect last_reply(["altos: turn w into v", "turn w into v"])
     .ends_with("The whole choir speaks alike.\n")
 }
 
 test "the dialects are compared" {
-  expect play(["altos tenors basses: drop h", "basses: turn l into r before o", "dialects"]) == """
-    The choir speaks 3 dialects: sopranos, altos+tenors, basses.
-    Words that they say alike, of 52:
-      sopranos / altos+tenors  48  just an accent
-      sopranos / basses        46  just an accent
-      altos+tenors / basses    50  just an accent
-    Words that give a singer away:
-            sopranos  altos+tenors  basses
-      dog   huro      uro           uro
-      wolf  uro       goruro        goruro
-      come  welo      welo          wero
-      go    wero      wero          wanwero
-      weep  yahi      yai           yai
-    False friends:
-      uro is "wolf" to the sopranos, but "dog" to the altos and tenors.
-      uro is "wolf" to the sopranos, but "dog" to the basses.
-      wero is "go" to the sopranos, but "come" to the basses.
-      wero is "go" to the altos and tenors, but "come" to the basses.
+  expect last_reply(["altos tenors basses: drop h", "basses: turn l into r before o", "dialects"])
+    == """
+      The choir speaks 3 dialects: sopranos, altos+tenors, basses.
+      Words that they say alike, of 52:
+        sopranos / altos+tenors  48  just an accent
+        sopranos / basses        46  just an accent
+        altos+tenors / basses    50  just an accent
+      Words that give a singer away:
+              sopranos  altos+tenors  basses
+        dog   huro      uro           uro
+        wolf  uro       goruro        goruro
+        come  welo      welo          wero
+        go    wero      wero          wanwero
+        weep  yahi      yai           yai
+      False friends:
+        uro is "wolf" to the sopranos, but "dog" to the altos and tenors.
+        uro is "wolf" to the sopranos, but "dog" to the basses.
+        wero is "go" to the sopranos, but "come" to the basses.
+        wero is "go" to the altos and tenors, but "come" to the basses.
 
-    """
+      """
 }
 
-expect play(["dialects"]).starts_with("The whole choir speaks alike.\n")
+expect last_reply(["dialects"]).starts_with("The whole choir speaks alike.\n")
 
-expect play(["drop z", "altos: drop h", "undo"])
+expect last_reply(["drop z", "altos: drop h", "undo"])
   == "It's the year 50 again. You never taught the altos to drop every h.\n"
 
-expect play(["undo"]) == "There's no direction to take back.\n"
+expect last_reply(["undo"]) == "There's no direction to take back.\n"
 
 test "nothing that's typed after a plain undo is passed over as a comment" (
   has_direction: Bool,
@@ -294,15 +297,15 @@ test "the claims about a plain undo cover the ways to type one" {
 
 test "a year is read as a seed is" {
   for number in ["", "x", "1e3", "50.0", ".5", "1,000", "50 50", "9223372036854775808"] {
-    expect play(["drop h", "undo year {number}"]) == play(["seed {number}"])
+    expect last_reply(["drop h", "undo year {number}"]) == last_reply(["seed {number}"])
   }
 
   for number in ["+50", "050", "50."] {
-    expect play(["drop h", "Undo Year {number}"]) == play(["drop h", "undo"])
+    expect last_reply(["drop h", "Undo Year {number}"]) == last_reply(["drop h", "undo"])
   }
 
   for year in [Int.min_value(), -100, 49, 51, Int.max_value() - 7, Int.max_value()] {
-    expect play(["drop h", "undo year {year}"])
+    expect last_reply(["drop h", "undo year {year}"])
       == "No direction was given in the year {year}. \"score\" lists them.\n"
   }
 }
@@ -363,14 +366,14 @@ test "a seed is refused after a direction, even one that altered no word" {
   expect session == before
 }
 
-expect play(["Seed 7."]) == "The founders now speak the vocabulary of seed 7.\n"
+expect last_reply(["Seed 7."]) == "The founders now speak the vocabulary of seed 7.\n"
 
 test "a missing or bad seed is refused" {
-  expect play(["seed"]) == "Expected a whole number, but the line ended.\n"
-  expect play(["seed 7 8"]) == "Expected the end of the line, but found \"8\".\n"
+  expect last_reply(["seed"]) == "Expected a whole number, but the line ended.\n"
+  expect last_reply(["seed 7 8"]) == "Expected the end of the line, but found \"8\".\n"
   bad = each("x", "1e3", "7.5", ".5", "9223372036854775808")
-  expect play(["seed {bad}"]) == "Expected a whole number, but found \"{bad}\".\n"
-  expect play(["drop h", "seed {bad}"]) == play(["seed {bad}"])
+  expect last_reply(["seed {bad}"]) == "Expected a whole number, but found \"{bad}\".\n"
+  expect last_reply(["drop h", "seed {bad}"]) == last_reply(["seed {bad}"])
 }
 
 test "a score sets its own seed" {

@@ -1,8 +1,9 @@
 import ./choir { Direction }
 import ./games { Turns, played }
-import ./helpers { Moves, direction }
 import ./model
 import ./prose { squeezed }
+import ./testing/drawn_moves { Moves }
+import ./testing/typing { direction }
 import ./vocabulary { founding_roots }
 
 fn song_after(lines: [Str]) -> Text {

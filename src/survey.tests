@@ -1,7 +1,7 @@
 import ./games { Game, Turns, played, scripted }
-import ./helpers { replies }
 import ./prose { joined, listed, squeezed, with_and }
 import ./speech { Speech }
+import ./testing/typing { transcript }
 
 // The shares in NOTES.md, as counts of the 52 words.
 fn expected_verdict(alike: Int) -> Str {
@@ -99,7 +99,7 @@ test "dialects split, meet again and drift apart" {
     "tenors: reduce unstressed vowels",
     "dialects",
   ]
-  expect replies(lines) == """
+  expect transcript(lines) == """
     The whole choir speaks alike.
     Direct one section alone to split it, as in "basses: drop h".
 

@@ -1,7 +1,7 @@
 import ./choir { Singer }
 import ./games { Game, Turns, played }
-import ./helpers { replies }
 import ./prose { listed, squeezed, with_and }
+import ./testing/typing { transcript }
 
 test "every word is in some saying, so any change can be overheard" {
   meaning = each(Meaning.all)
@@ -67,7 +67,7 @@ test "each chat has other sayings, and one that's refused skips none" {
     "listen Ivo and Orso",
     "basses: talk",
   ]
-  expect replies(lines) == """
+  expect transcript(lines) == """
     "Good day, friend!"
       Mira (soprano):  bo kiru taku
     "We can see the moon and the stars."

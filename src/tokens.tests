@@ -1,9 +1,10 @@
 // Whatever is typed into a direction has to be understood or refused, and never passed over.
 import unicode
 import ./descriptions { describe }
-import ./drawn { Dense }
 import ./phonetics
 import ./session { Session }
+import ./testing/drawn_changes { Dense }
+import ./testing/typing { last_reply }
 
 const addresses: List<Text> = ["", "altos: ", "Mira! Orso? *", "ASK the basses to \""]
 
@@ -44,12 +45,10 @@ test "no mark is passed over in a drawn direction" (drawn: Dense, pick: u8) {
   expect_marks_heeded("", words[..at].join(" "), words[at..].map(word => " {word}").join(""))
 }
 
-fn reply_to(line: Str) -> Text { Session().reply(line) }
-
 test "a direction may end in \"!\" or \"?\", and then in a comment that holds anything" {
   end = each("", "!", "?!", " ! ?", "!\"", "?.")
   comment = each("", " ", " # #", "\t#\tV: *a!", "  # year 50")
-  expect reply_to("drop h{end}{comment}") == reply_to("drop h")
+  expect last_reply(["drop h{end}{comment}"]) == last_reply(["drop h"])
 }
 
 test "the first mark is named" {
@@ -61,7 +60,7 @@ test "the first mark is named" {
     ("drop h?*", "?"),
     ("drop *h before !a?", "*"),
   )
-  expect reply_to(line) == unknown_mark(mark)
+  expect last_reply([line]) == unknown_mark(mark)
 }
 
 test "marks are ignored in a request, and before a direction's verb" {
@@ -73,7 +72,7 @@ test "marks are ignored in a request, and before a direction's verb" {
     ("*altos*:drop h", "altos drop h"),
     ("AS\u{212a} altos: to: drop h", "altos drop h"),
   )
-  expect reply_to(marked) == reply_to(plain)
+  expect last_reply([marked]) == last_reply([plain])
 }
 
 fn unclear_capital(letter: Str) -> Text {
@@ -108,21 +107,21 @@ test "capitals change nothing in a longer word, and are refused in a word of one
   words = line.replace("+", " + ").replace("[", "[ ").replace("]", " ]").words().list()
   for at, word in words {
     capitals = word.upper_ascii()
-    reply = reply_to("{words[..at].join(" ")} {capitals} {words[at + 1..].join(" ")}")
+    reply = last_reply(["{words[..at].join(" ")} {capitals} {words[at + 1..].join(" ")}"])
     expect reply
       == if word.size == 1 and word[0].is_letter() {
         unclear_capital(capitals)
       } else {
-        reply_to(line)
+        last_reply([line])
       }
   }
 }
 
-expect reply_to("history N") == reply_to("history n")
+expect last_reply(["history N"]) == last_reply(["history n"])
 
 // The first thing that the reply quotes, after any list of what was expected.
 fn word_at_fault(line: Str) -> Text {
-  reply = reply_to(line)
+  reply = last_reply([line])
   (reply.cut_text("but found").1 else reply).split('"').get(1) else panic("nothing is quoted")
 }
 

@@ -1,5 +1,5 @@
 // Whole sittings in which an earlier direction is taken back, as the owner gave them.
-import ./helpers { replies }
+import ./testing/typing { transcript }
 
 test "a compound vanishes with the direction that caused it" {
   lines: List<Str> = [
@@ -11,7 +11,7 @@ test "a compound vanishes with the direction that caused it" {
     "history moon",
     "score",
   ]
-  expect replies(lines) == """
+  expect transcript(lines) == """
     Year 50. You teach the whole choir to raise every e before n.
     It alters 1 word:
       moon  sena > sina
@@ -67,7 +67,7 @@ test "a compound appears, and follows the later changes" {
     "turn r into l after i",
     "history moon",
   ]
-  expect replies(lines) == """
+  expect transcript(lines) == """
     Year 50. You teach the whole choir to turn every s into h before e.
     It alters 2 words:
       moon  sena > hena  heart  sem > hem
@@ -138,7 +138,7 @@ test "a compound gets another helper" {
     "history moon",
     "history night",
   ]
-  expect replies(lines) == """
+  expect transcript(lines) == """
     Year 50. You teach the whole choir to turn every t into k before i+r.
     It alters 1 word:
       night  tiru > kiru
@@ -191,7 +191,7 @@ test "later directions keep their sections, whoever is addressed" {
     "dialects",
     "score",
   ]
-  expect replies(lines) == """
+  expect transcript(lines) == """
     Year 50. You teach the altos to turn every k into t+s before a front vowel.
     It alters 3 words:
       day  kiru > tsiru  star  eski > estsi  hear  kelu > tselu
@@ -288,7 +288,7 @@ test "a plain undo takes the last direction, and never restores one" {
     "undo",
     "score",
   ]
-  expect replies(lines) == """
+  expect transcript(lines) == """
     Year 50. You teach the whole choir to drop every h.
     It alters 3 words:
       dog  huro > uro  weep  yahi > yai  cold  hil > il
@@ -349,7 +349,7 @@ test "the seed and who is being led stay as they were" {
     "insert h at the start before a vowel",
     "score",
   ]
-  expect replies(lines) == """
+  expect transcript(lines) == """
     The founders now speak the vocabulary of seed 7.
 
     You turn to the altos.
@@ -412,7 +412,7 @@ test "a year with no direction, or a bad number, is refused" {
     "undo 100",
     "score",
   ]
-  expect replies(lines) == """
+  expect transcript(lines) == """
     No direction was given in the year 50. "score" lists them.
 
     Year 50. You teach the whole choir to drop every h.
@@ -467,7 +467,7 @@ test "a direction that a later one needs can be taken back once that one has bee
     "undo year 50",
     "score",
   ]
-  expect replies(lines) == """
+  expect transcript(lines) == """
     Year 50. You teach the whole choir to turn every n+e into n+u.
     It alters 1 word:
       you  ne > nu

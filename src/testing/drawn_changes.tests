@@ -1,7 +1,7 @@
 // Changes for the tests to draw. A `Change` that's generated as it is has long runs of any sounds,
 // which hardly ever match, so most are drawn from narrower types.
-import ./changes { Action, Change, Pattern, Run, Side, Stress }
-import ./sounds { Form, Sound }
+import ../changes { Action, Change, Pattern, Run, Side, Stress }
+import ../sounds { Form, Sound }
 
 pub type Drawn = singles(Singles) | dense(Dense) | whole(Change)
 

@@ -1,25 +1,8 @@
-import ./changes { Change }
-import ./choir { Direction, Section }
-import ./descriptions { describe }
-import ./directions { read_direction }
-import ./drawn { Drawn }
-import ./phrases { Phrase }
-import ./session { Session }
-import ./wording { meaning_of }
-
-pub fn direction(line: Str) -> Change {
-  var phrase = Phrase(line)
-  (read_direction(edit phrase) catch e { panic("{e.message}") }) else panic("no verb")
-}
-
-// The replies to these lines, one after another. A comment gets none, nor does a line after "quit".
-pub fn replies(lines: [Str]) -> Text {
-  var session = Session()
-  lines
-    .map(line => if session.is_over { "" } else { session.reply(line) })
-    .filter(reply => not reply.is_empty())
-    .join("\n")
-}
+// Directions for the tests to draw, each with the sections that it's given to.
+import ../choir { Direction, Section }
+import ../descriptions { describe }
+import ../wording { meaning_of }
+import ./drawn_changes { Drawn }
 
 // A generated change seldom matches a word, so most moves are ones that do, and often collide.
 pub table Common | line: Str {
