@@ -203,27 +203,27 @@ are important and which helpers fit each. They don't say that the program never 
 always finishes inventing a vocabulary.
 
 ## What's only tested
-- **Whole games,** against a separate model (src/games.tests). They're drawn with any seed, address
+- **Whole games,** against a separate model (src/models/game.tests). They're drawn with any seed, address
   any choice of sections, and use `lead`, `undo`, `undo year` and `seed`. Each reply to a direction,
   with its altered words and its complaints, has to match the model's. So do the word list, the
   score, every printed history, the song, the talk and the comparison of dialects. The model shares
   the lists of meanings, fitting helpers, verses and sayings with the program. Nothing checks their
   English, or that of the stories in the complaints.
 - **Reading a line,** and working out whom it addresses. The tests read each printed direction with
-  a reader of their own (src/wording.tests), with runs of up to three as targets and in conditions.
+  a reader of their own (src/models/printed_directions.tests), with runs of up to three as targets and in conditions.
   They also draw addresses, and try up to three sounds and classes with nothing between them. Shared
-  nouns are tried against a model (src/lists.tests), on lists of three and on each pair of classes.
+  nouns are tried against a model (src/models/shared_nouns.tests), on lists of three and on each pair of classes.
   Other ways to word a line are tried by examples. So is the hint about "+". Refusing a swap that
   isn't of two sounds, or an insertion with no condition, is part of reading.
 - **Lines that could be read in two ways.** Marks and capitals are tried all through fixed and drawn
-  directions (src/notation.tests). Each pair of sounds is tried in each kind of list, to see that no
+  directions (src/tokens.tests). Each pair of sounds is tried in each kind of list, to see that no
   "a" is lost, and brackets are tried round each stretch of three directions. The tests' own reader
   checks the brackets of each printed direction.
 - **Typing back what's printed:** that a direction changes the same sounds again, with its brackets
   or without, and that a score, played into a fresh start with no options, gives every section the
   same words.
 - **The tables of classes and verbs,** sound by sound, against phonetic features
-  (src/phonetics.tests). The model has its own list of important words.
+  (src/models/phonetics.tests). The model has its own list of important words.
 - That `undo` keeps who is being led, and that a refused one names the first direction in its way.
 - That the helper which goes into a compound is the one that NOTES.md describes, and that no word of
   the song is empty or grows past the limit.

@@ -1,5 +1,5 @@
-import ./model
-import ./phonetics
+import ./models/phonetics
+import ./models/sound_changes as model
 import ./sounds { spell }
 import ./testing/drawn_changes { Dense, Drawn, Letter, alone, form_of }
 import ./testing/typing { direction }

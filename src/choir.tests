@@ -1,4 +1,4 @@
-import ./model
+import ./models/sound_changes as model
 import ./sounds { spell }
 import ./testing/drawn_moves { Moves }
 import ./testing/typing { direction }

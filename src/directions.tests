@@ -1,12 +1,12 @@
 import ./changes { Pattern, Run }
 import ./descriptions { describe }
-import ./lists { letters_of, meant, spelled_out }
-import ./model
-import ./phonetics
+import ./models/phonetics
+import ./models/printed_directions { meaning_of }
+import ./models/shared_nouns { letters_of, meant, spelled_out }
+import ./models/sound_changes as model
 import ./sounds { Class, Sound }
 import ./testing/drawn_changes { Drawn }
 import ./testing/typing { direction, heard, transcript }
-import ./wording { meaning_of }
 
 expect direction("raise every vowel before a nasal") == Change {
   action: :shift(:raise),

@@ -1,4 +1,4 @@
-import ./phonetics
+import ./models/phonetics
 import ./testing/typing { direction, transcript }
 
 test "the manual names every verb" { expect manual().contains(each(Verb.all).name) }

@@ -1,9 +1,9 @@
 import ./choir { Singer }
-import ./model
+import ./models/printed_directions { meaning_of }
+import ./models/sound_changes as model
 import ./testing/drawn_moves { Moves }
 import ./testing/typing { last_reply }
 import ./vocabulary { Meaning }
-import ./wording { meaning_of }
 
 test "a direction reports the altered words, the complaints and the compounds" {
   expect last_reply(["raise e before n"]) == """

@@ -1,7 +1,7 @@
 import ./choir { Direction }
-import ./games { Turns, played }
-import ./model
-import ./prose { squeezed }
+import ./models/game { Turns, played }
+import ./models/printed_lists { squeezed }
+import ./models/sound_changes as model
 import ./testing/drawn_moves { Moves }
 import ./testing/typing { direction }
 import ./vocabulary { founding_roots }

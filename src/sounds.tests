@@ -1,4 +1,4 @@
-import ./phonetics
+import ./models/phonetics
 
 test "a printed word reads back as the same sounds" (form: Form) {
   expect pronounce(spell(form)) == form

@@ -1,6 +1,6 @@
-import ./games { Game, Turns, played, scripted }
-import ./prose { joined, listed, squeezed, with_and }
-import ./speech { Speech }
+import ./models/game { Game, Turns, played, scripted }
+import ./models/printed_lists { joined, listed, squeezed, with_and }
+import ./models/speech { Speech }
 import ./testing/typing { transcript }
 
 // The shares in NOTES.md, as counts of the 52 words.

@@ -1,6 +1,6 @@
 import ./choir { Singer }
-import ./games { Game, Turns, played }
-import ./prose { listed, squeezed, with_and }
+import ./models/game { Game, Turns, played }
+import ./models/printed_lists { listed, squeezed, with_and }
 import ./testing/typing { transcript }
 
 test "every word is in some saying, so any change can be overheard" {

@@ -1,7 +1,7 @@
 // Whatever is typed into a direction has to be understood or refused, and never passed over.
 import unicode
 import ./descriptions { describe }
-import ./phonetics
+import ./models/phonetics
 import ./session { Session }
 import ./testing/drawn_changes { Dense }
 import ./testing/typing { last_reply }

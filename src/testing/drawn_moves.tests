@@ -1,7 +1,7 @@
 // Directions for the tests to draw, each with the sections that it's given to.
 import ../choir { Direction, Section }
 import ../descriptions { describe }
-import ../wording { meaning_of }
+import ../models/printed_directions { meaning_of }
 import ./drawn_changes { Drawn }
 
 // A generated change seldom matches a word, so most moves are ones that do, and often collide.

@@ -1,8 +1,8 @@
 // Reads a direction as the program prints it, by what its English says. It shares no code with the
 // program's reader or writer, so the two can't agree on a wrong wording unnoticed. It panics at
 // anything else.
-import ./changes { Action, Change, Pattern, Run, Side, Stress, Verb }
-import ./sounds { Class, Sound }
+import ../changes { Action, Change, Pattern, Run, Side, Stress, Verb }
+import ../sounds { Class, Sound }
 
 pub fn meaning_of(wording: Str) -> Change {
   (before_right, right) = cut_side(wording, " before ", " at the end")

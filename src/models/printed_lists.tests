@@ -1,5 +1,5 @@
-// The wording that tests expect, written apart from layout.stet.
-import ./choir { Section }
+// A model of how names are listed in a reply, written apart from layout.stet.
+import ../choir { Section }
 
 pub fn with_and(items: [Text]) -> Text {
   var text = ""

@@ -1,6 +1,6 @@
 // A slow, plain account of sound changes, written from the rules that README.md gives. It works on
 // printed letters, and calls nothing of the code that it checks. It has its own tables too.
-import ./changes { Change, Pattern, Run, Side }
+import ../changes { Change, Pattern, Run, Side }
 import ./phonetics
 
 fn fits(pattern: Pattern, letter: Str) -> Bool {

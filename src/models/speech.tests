@@ -1,8 +1,8 @@
 // A slow, plain account of one section's speech, written from the rules in NOTES.md. Of the program
 // it takes only the list of meanings, and the helpers that fit each one.
-import ./changes { Change }
-import ./model
-import ./vocabulary { Meaning }
+import ../changes { Change }
+import ../vocabulary { Meaning }
+import ./sound_changes as model
 
 const important: List<Text> = [
   "sun", "moon", "water", "fire", "day", "night", "mother", "father", "friend", "stranger", "bread",

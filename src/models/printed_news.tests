@@ -1,6 +1,7 @@
-// Compares the printed report of a direction with what the model says has changed.
-import ./choir { Section }
-import ./prose { listed, squeezed, with_and }
+// A model of a direction's news. It checks each printed line against what speech.tests says has
+// changed.
+import ../choir { Section }
+import ./printed_lists { listed, squeezed, with_and }
 import ./speech { Entry, Speech }
 
 const singers: List<List<Text>> = [

@@ -1,8 +1,8 @@
 // How the items of a list share a noun, as in "labial and velar stops". It's written from the rule
 // in README.md, works on words, and calls nothing of the program's reader or writer.
-import ./changes { Change, Pattern, Run, Side }
+import ../changes { Change, Pattern, Run, Side }
+import ../sounds { Class }
 import ./phonetics
-import ./sounds { Class }
 
 const describing: List<Text> = [
   "high", "mid", "low", "front", "back", "rounded", "labial", "dental", "palatal", "velar",
