@@ -330,62 +330,3 @@ test "a word of one capital letter is refused in a direction" {
 
     """
 }
-
-test "a plain undo with a comment is refused" {
-  lines: List<Str> = [
-    "undo # year 50",
-    "turn a+u into o",
-    "swap s+k",
-    "swap k+t",
-    "undo # year 100",
-    "altos: undo #1",
-    "undo#",
-    "score",
-    "undo year 150  # too late",
-    "undo",
-    "score",
-  ]
-  expect transcript(lines) == """
-    A plain "undo" takes no comment. To name a direction, type as in "undo year 100".
-
-    Year 50. You teach the whole choir to turn every a+u into o.
-    It alters 1 word:
-      wind  fau > fo
-    Overheard: "You hear the hill wind in the reeds."
-      the old say    ne kum fau suli kelu
-      the young say  ne kum fo suli kelu
-
-    Year 100. You teach the whole choir to swap every s+k.
-    It alters 2 words:
-      star  eski > eksi  ash  aska > aksa
-    Overheard: "The old dog sleeps in the fire's ashes."
-      the old say    gan huro dela aska nanuk
-      the young say  gan huro dela aksa nanuk
-
-    Year 150. You teach the whole choir to swap every k+t.
-    It alters 1 word:
-      see  ikte > itke
-    Overheard: "When the eye sleeps, the heart sees."
-      the old say    ik nanuk sem ikte
-      the young say  ik nanuk sem itke
-
-    A plain "undo" takes no comment. To name a direction, type as in "undo year 100".
-
-    A plain "undo" takes no comment. To name a direction, type as in "undo year 100".
-
-    A plain "undo" takes no comment. To name a direction, type as in "undo year 100".
-
-    # The score: 3 directions so far.
-    whole choir: turn every a+u into o  # year 50
-    whole choir: swap every s+k  # year 100
-    whole choir: swap every k+t  # year 150
-
-    It's the year 100 again. You never taught the whole choir to swap every k+t.
-
-    It's the year 50 again. You never taught the whole choir to swap every s+k.
-
-    # The score: 1 direction so far.
-    whole choir: turn every a+u into o  # year 50
-
-    """
-}

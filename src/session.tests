@@ -270,73 +270,10 @@ test "the dialects are compared" {
 
 expect last_reply(["dialects"]).starts_with("The whole choir speaks alike.\n")
 
-expect last_reply(["drop z", "altos: drop h", "undo"])
-  == "It's the year 50 again. You never taught the altos to drop every h.\n"
-
-expect last_reply(["undo"]) == "There's no direction to take back.\n"
-
-test "nothing that's typed after a plain undo is passed over as a comment" (
-  has_direction: Bool,
-  comment: Text,
-) {
-  var session = Session()
-  if has_direction { _ = session.reply("drop h") }
-  before = copy session
-  for start in ["undo#", "undo # ", "Undo! #", "ask the altos to undo.\t#"] {
-    expect session.reply(start + comment)
-      == "A plain \"undo\" takes no comment. To name a direction, type as in \"undo year 100\".\n"
-    expect session == before
-  }
-}
-
 test "the claims about a plain undo cover the ways to type one" {
   plain = Phrase(each("undo", " Undo.", "altos: undo!", "ask Mira and Tam to undo"))
   other = Phrase(each("", "undo year 50", "undo 50", "history undo"))
   claim is_plain_undo(plain) and not is_plain_undo(other)
-}
-
-test "a year is read as a seed is" {
-  for number in ["", "x", "1e3", "50.0", ".5", "1,000", "50 50", "9223372036854775808"] {
-    expect last_reply(["drop h", "undo year {number}"]) == last_reply(["seed {number}"])
-  }
-
-  for number in ["+50", "050", "50."] {
-    expect last_reply(["drop h", "Undo Year {number}"]) == last_reply(["drop h", "undo"])
-  }
-
-  for year in [Int.min_value(), -100, 49, 51, Int.max_value() - 7, Int.max_value()] {
-    expect last_reply(["drop h", "undo year {year}"])
-      == "No direction was given in the year {year}. \"score\" lists them.\n"
-  }
-}
-
-// The first of the three directions is all that keeps the last from harming a word.
-fn expect_first_needed(lines: [Str], refusal: Str) {
-  var session = Session()
-  for line in lines { expect session.reply(line).starts_with("Year ") }
-  before = copy session
-  expect session.reply("undo year 50") == "{refusal} Nobody's speech has changed.\n"
-  expect session == before
-
-  _ = session.reply("undo year 150")
-  expect session.reply("undo year 50").starts_with("It's the year 50 again.")
-}
-
-test "a direction stays if a later one would wear a word away without it" {
-  expect_first_needed(
-    ["basses: turn n+e into n+u", "turn n into m", "basses: drop m+e"],
-    "The basses refuse: without that direction, the one of the year 150 would leave nothing of "
-      + "me, \"you\".",
-  )
-}
-
-test "a direction stays if a later one would grow a word past 40 sounds without it" {
-  long = List.filled(40, "o").join("+")
-  expect_first_needed(
-    ["turn u into o", "turn f into v", "tenors: turn a+u into {long}"],
-    "The tenors refuse: without that direction, the one of the year 150 would grow vau, \"wind\", "
-      + "past 40 sounds.",
-  )
 }
 
 test "a seed gives the whole choir the words that the option does" (earlier: Int?, seed: Int) {

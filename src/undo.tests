@@ -1,5 +1,6 @@
-// Whole sittings in which an earlier direction is taken back, as the owner gave them.
-import ./testing/typing { transcript }
+// Taking a direction back, with "undo" or "undo year N".
+import ./session { Session }
+import ./testing/typing { last_reply, transcript }
 
 test "a compound vanishes with the direction that caused it" {
   lines: List<Str> = [
@@ -509,4 +510,126 @@ test "a direction that a later one needs can be taken back once that one has bee
     tenors: turn every a+u into o+o+o+o+o+o+o+o+o+o+o+o+o+o+o+o+o+o+o+o+o+o+o+o+o+o+o+o+o+o+o+o+o+o+o+o+o+o+o+o  # year 100
 
     """
+}
+
+test "a plain undo with a comment is refused" {
+  lines: List<Str> = [
+    "undo # year 50",
+    "turn a+u into o",
+    "swap s+k",
+    "swap k+t",
+    "undo # year 100",
+    "altos: undo #1",
+    "undo#",
+    "score",
+    "undo year 150  # too late",
+    "undo",
+    "score",
+  ]
+  expect transcript(lines) == """
+    A plain "undo" takes no comment. To name a direction, type as in "undo year 100".
+
+    Year 50. You teach the whole choir to turn every a+u into o.
+    It alters 1 word:
+      wind  fau > fo
+    Overheard: "You hear the hill wind in the reeds."
+      the old say    ne kum fau suli kelu
+      the young say  ne kum fo suli kelu
+
+    Year 100. You teach the whole choir to swap every s+k.
+    It alters 2 words:
+      star  eski > eksi  ash  aska > aksa
+    Overheard: "The old dog sleeps in the fire's ashes."
+      the old say    gan huro dela aska nanuk
+      the young say  gan huro dela aksa nanuk
+
+    Year 150. You teach the whole choir to swap every k+t.
+    It alters 1 word:
+      see  ikte > itke
+    Overheard: "When the eye sleeps, the heart sees."
+      the old say    ik nanuk sem ikte
+      the young say  ik nanuk sem itke
+
+    A plain "undo" takes no comment. To name a direction, type as in "undo year 100".
+
+    A plain "undo" takes no comment. To name a direction, type as in "undo year 100".
+
+    A plain "undo" takes no comment. To name a direction, type as in "undo year 100".
+
+    # The score: 3 directions so far.
+    whole choir: turn every a+u into o  # year 50
+    whole choir: swap every s+k  # year 100
+    whole choir: swap every k+t  # year 150
+
+    It's the year 100 again. You never taught the whole choir to swap every k+t.
+
+    It's the year 50 again. You never taught the whole choir to swap every s+k.
+
+    # The score: 1 direction so far.
+    whole choir: turn every a+u into o  # year 50
+
+    """
+}
+
+expect last_reply(["drop z", "altos: drop h", "undo"])
+  == "It's the year 50 again. You never taught the altos to drop every h.\n"
+
+expect last_reply(["undo"]) == "There's no direction to take back.\n"
+
+test "nothing that's typed after a plain undo is passed over as a comment" (
+  has_direction: Bool,
+  comment: Text,
+) {
+  var session = Session()
+  if has_direction { _ = session.reply("drop h") }
+  before = copy session
+  for start in ["undo#", "undo # ", "Undo! #", "ask the altos to undo.\t#"] {
+    expect session.reply(start + comment)
+      == "A plain \"undo\" takes no comment. To name a direction, type as in \"undo year 100\".\n"
+    expect session == before
+  }
+}
+
+test "a year is read as a seed is" {
+  for number in ["", "x", "1e3", "50.0", ".5", "1,000", "50 50", "9223372036854775808"] {
+    expect last_reply(["drop h", "undo year {number}"]) == last_reply(["seed {number}"])
+  }
+
+  for number in ["+50", "050", "50."] {
+    expect last_reply(["drop h", "Undo Year {number}"]) == last_reply(["drop h", "undo"])
+  }
+
+  for year in [Int.min_value(), -100, 49, 51, Int.max_value() - 7, Int.max_value()] {
+    expect last_reply(["drop h", "undo year {year}"])
+      == "No direction was given in the year {year}. \"score\" lists them.\n"
+  }
+}
+
+// The first of the three directions is all that keeps the last from harming a word.
+fn expect_first_needed(lines: [Str], refusal: Str) {
+  var session = Session()
+  for line in lines { expect session.reply(line).starts_with("Year ") }
+  before = copy session
+  expect session.reply("undo year 50") == "{refusal} Nobody's speech has changed.\n"
+  expect session == before
+
+  _ = session.reply("undo year 150")
+  expect session.reply("undo year 50").starts_with("It's the year 50 again.")
+}
+
+test "a direction stays if a later one would wear a word away without it" {
+  expect_first_needed(
+    ["basses: turn n+e into n+u", "turn n into m", "basses: drop m+e"],
+    "The basses refuse: without that direction, the one of the year 150 would leave nothing of "
+      + "me, \"you\".",
+  )
+}
+
+test "a direction stays if a later one would grow a word past 40 sounds without it" {
+  long = List.filled(40, "o").join("+")
+  expect_first_needed(
+    ["turn u into o", "turn f into v", "tenors: turn a+u into {long}"],
+    "The tenors refuse: without that direction, the one of the year 150 would grow vau, \"wind\", "
+      + "past 40 sounds.",
+  )
 }
