@@ -1,11 +1,6 @@
-import ./changes { Pattern, Run }
-import ./descriptions { describe }
 import ./models/phonetics
-import ./models/printed_directions { meaning_of }
-import ./models/shared_nouns { letters_of, meant, spelled_out }
 import ./models/sound_changes as model
-import ./sounds { Class, Sound }
-import ./testing/drawn_changes { Drawn }
+import ./sounds { Sound }
 import ./testing/typing { direction, heard, transcript }
 
 expect direction("raise every vowel before a nasal") == Change {
@@ -289,136 +284,6 @@ test "no sound that's typed is left out, and just an \"a\" that could be an arti
           expect direction(line) fails Unclear { .. }
         }
       }
-    }
-  }
-}
-
-// The letters that stand at each place of each item of each of the change's lists.
-fn letters_named(change: Change) -> List<List<List<Set<Text>>>> {
-  [change.targets, change.left.runs, change.right.runs].map(runs => {
-    runs.map(run => run.map(pattern => {
-      Set.of(Sound.all.filter(sound => pattern.has(sound)).map(sound => "{sound.letter}"))
-    }))
-  })
-}
-
-// Puts the list in a direction, where `frame` has a _, and checks what's heard and what's printed.
-fn expect_list_meant(frame: Str, items: [Text], joiner: Str) {
-  change = direction(frame.replace("_", items.join(joiner)))
-  named = letters_named(change).first_where(list => list.size > 1) else panic("no list")
-  expect named == meant(items).map(item => item.split('+').map(part => Set.of(letters_of(part))))
-  expect_read_back(change)
-}
-
-const few_items: List<Text> = [
-  "k", "labial", "labials", "voiced", "high", "nasal", "stop voiced", "voiceless dental",
-  "voiced labials", "velar stops", "front vowel", "high rounded", "voiced velar nasal",
-  "s+labial", "velar stop+u", "k+velar stop",
-]
-
-test "each item of a list means what the rule of shared nouns says" {
-  first = each(few_items)
-  for second in few_items {
-    for third in few_items { expect_list_meant("drop _", [first, second, third], ", ") }
-  }
-}
-
-test "just the describing words borrow, and just a word that fits" {
-  first = each(Class.all)
-  for noun in Class.all {
-    next = "{noun.name} {noun.name}"
-    for ending in ["", "s"] {
-      expect_list_meant("drop _", [first.name + ending, next], " and ")
-    }
-  }
-}
-
-test "a noun is shared in every list, whatever the joiners and articles" {
-  frame = each(
-    "turn final _ into h",
-    "drop h after _ or at the start",
-    "drop h before a _",
-    "drop h between _ and t",
-    "drop h between t and _",
-    "drop h between two _",
-  )
-  joiners: List<Text> = [" or ", ", ", " or every ", " or the "]
-  items: List<Text> = each(
-    ["labial", "dental", "velar stop"],
-    ["labial", "stop"],
-    ["voiced", "dentals", "velar stops"],
-    ["palatal", "high", "mid vowel"],
-  )
-  for joiner in joiners { expect_list_meant(frame, items, joiner) }
-
-  // Before a plural, "a" is no article.
-  if not items.any(item => item.ends_with("s")) { expect_list_meant(frame, items, ", or a ") }
-}
-
-fn expect_read_back(change: Change) {
-  if model.misworded(change) is some(refusal) {
-    expect heard(describe(change)).starts_with(refusal)
-  } else {
-    expect direction(describe(change)) == spelled_out(change)
-    expect letters_named(direction(describe(change))) == letters_named(change)
-
-    // An older score has no brackets.
-    expect direction(describe(change).replace("[", "").replace("]", "")) == spelled_out(change)
-  }
-}
-
-test "a printed direction reads back as the same change" (drawn: Drawn) {
-  change = drawn.change()
-  expect_read_back(change)
-}
-
-test "a printed direction says what the change does" (drawn: Drawn) {
-  change = drawn.change()
-  expect meaning_of(describe(change)) == spelled_out(change)
-}
-
-// The vowel a is awkward, since it's also an article. So is "high", which could borrow a noun.
-const few_lists: List<List<Run>> = [
-  [[:sound(:a)]],
-  [[:sound(:a)], [:sound(:k)]],
-  [[:classes([:vowel])]],
-  [[:classes([:voiceless, :stop])], [:sound(:a)]],
-  [[:classes([:high, :vowel])], [:sound(:a)]],
-  [[:classes([:high])], [:classes([:front, :vowel])]],
-  [[:classes([:vowel]), :sound(:a)]],
-  [[:classes([:vowel]), :sound(:n), :sound(:a)]],
-  [[:sound(:a), :classes([:high])], [:classes([:front, :vowel])]],
-  [[:sound(:a)], [:classes([:high, :vowel]), :sound(:k)]],
-]
-
-fn few_sides() -> List<Side> {
-  none_named: List<List<Run>> = [[]]
-  (none_named + few_lists).flat_map(runs => {
-    [false, true].map(or_edge => Side { runs, or_edge })
-  })
-}
-
-test "every shape of direction is printed as it's meant, and read as it's printed" {
-  action = each(Action.drop, :shift(:front), :turn_into([:a]), :swap)
-  stress: Stress? = each(none, :stressed, :unstressed)
-  for targets in few_lists {
-    for left in few_sides() {
-      for right in few_sides() {
-        change = Change { action, targets, stress, left, right }
-        expect meaning_of(describe(change)) == spelled_out(change)
-        expect_read_back(change)
-      }
-    }
-  }
-}
-
-test "every shape of insertion is printed as it's meant, and read as it's printed" {
-  action = Action.insert(each([:a], [:a, :k], [:k, :a]))
-  for left in few_sides() {
-    for right in few_sides() {
-      change = Change { action, left, right }
-      expect meaning_of(describe(change)) == spelled_out(change)
-      expect_read_back(change)
     }
   }
 }

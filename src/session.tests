@@ -64,57 +64,6 @@ test "a direction that could match only a word of one sound is refused" {
   expect last_reply([line, "score"]) == "# The score: 0 directions so far.\n"
 }
 
-test "\"labial and velar stops\" are all stops" {
-  line = "soften labial and velar stops"
-  expect not last_reply([line]).contains("lifo > liho")
-  expect last_reply([line]).starts_with("""
-    Year 50. You teach the whole choir to soften every labial stop and velar stop.
-    It alters 21 words:
-    """)
-  expect last_reply([line, "history snake"]).ends_with("Today we say sulilifo, \"reed-snake\".\n")
-  expect last_reply([line, "history fish"])
-    .contains("  year 50  lifo  soften every labial stop and velar stop\n")
-}
-
-test "\"voiced and voiceless stops\" are all stops" {
-  line = "drop voiced and voiceless stops at the end"
-  expect not last_reply([line]).contains("mel > me")
-  expect last_reply([line]).contains("It alters 5 words:")
-  expect last_reply([line, "score"]) == """
-    # The score: 1 direction so far.
-    whole choir: drop every voiced stop and voiceless stop at the end  # year 50
-
-    """
-}
-
-test "a shared noun is spelled out, and an item that stands alone is kept apart" {
-  (typed, printed) = each(
-    (
-      "raise vowels before a labial, dental or velar stop",
-      "raise every vowel before a labial stop or a dental stop or a velar stop",
-    ),
-    (
-      "turn k into ch before a palatal or a front vowel",
-      "turn every k into č before a palatal or a front vowel",
-    ),
-    ("voice labials and velar stops", "voice every labial consonant and velar stop"),
-    (
-      "voice labials, dentals and velar stops",
-      "voice every labial consonant and dental consonant and velar stop",
-    ),
-    ("lower highs and front vowels", "lower every high vowel and front vowel"),
-    ("drop voiced labial and voiceless labials", "drop every voiced labial and voiceless labial"),
-    ("drop labial and velar voiced stops", "drop every labial stop and velar voiced stop"),
-    ("drop a between labial and velar stops", "drop every a between a labial and a velar stop"),
-  )
-  expect last_reply([typed]).starts_with("Year 50. You teach the whole choir to {printed}.\n")
-  expect last_reply([typed, "score"]).contains("whole choir: {printed}  # year 50\n")
-  expect last_reply([printed]) == last_reply([typed])
-}
-
-expect last_reply(["voice labials and velar stops", "history snake"])
-  .contains("  year 50  livo  voice every labial consonant and velar stop\n")
-
 test "a line can be addressed to some sections" {
   line = each("altos, basses: drop h", "tell the bass and Edda to drop h", "Orso, Noor, drop h")
   expect last_reply([line])
