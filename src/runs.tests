@@ -343,11 +343,6 @@ test "a word may grow to 40 sounds, and no further" {
     """
 }
 
-test "a \"+\" outside a direction is read as it always was" {
-  expect transcript(["seed +5"]) == "The founders now speak the vocabulary of seed 5.\n"
-  expect transcript(["history a+i"]).starts_with("\"a+i\" is no word of the whole choir.")
-}
-
 test "a line that's refused gets its reason, and stays off the score" {
   lines: List<Str> = [
     "turn ai into e",

@@ -1,10 +1,10 @@
 // Whatever is typed into a direction has to be understood or refused, and never passed over.
-import unicode
 import ./descriptions { describe }
 import ./models/phonetics
+import ./phrases { Unclear }
 import ./session { Session }
 import ./testing/drawn_changes { Dense }
-import ./testing/typing { last_reply }
+import ./testing/typing { direction, heard, last_reply, transcript }
 
 const addresses: List<Text> = ["", "altos: ", "Mira! Orso? *", "ASK the basses to \""]
 
@@ -154,4 +154,148 @@ test word_at_fault {
   // A sigma's small letter depends on what's beside it in the line.
   "ΟΔΟΣ"                   => "οδος"
   "ΟΔΟΣ:Α"                 => "οδοσ"
+}
+
+test "brackets round a whole run change nothing, and any others are refused" {
+  line = each(
+    "turn unstressed [a+u], o and [high vowel+n+a] into [t+s] after i or a [vowel+velar nasal]",
+    "drop [s+voiceless stops] and labial and [velar stop+u] between [a+i] a k and [k+a] or vowels",
+    "insert [a+y] at the start before [s+p] [s+t] or at the end",
+  )
+  marked = line.replace("+", " + ").replace(",", " ,").words().list()
+  words = marked.map(word => "{word.trim_prefix("[").trim_suffix("]")}")
+  plain = direction(words.join(" "))
+  expect direction(line) == plain
+
+  for first in 1..words.size {
+    for end in first + 1..=words.size {
+      inside = marked[first..end].join(" ")
+      is_whole_run = inside.starts_with("[") and inside.ends_with("]") and inside.count("[") == 1
+      for space in ["", " "] {
+        bracketed = "[{space}{words[first..end].join(" ")}{space}]"
+        typed = "{words[..first].join(" ")} {bracketed} {words[end..].join(" ")}"
+        if is_whole_run {
+          expect direction(typed) == plain
+        } else {
+          expect direction(typed) fails Unclear { .. }
+        }
+      }
+    }
+  }
+}
+
+test "brackets that don't pair off round one run are refused" {
+  list = each(
+    "[s+p",
+    "s+p]",
+    "]s+p[",
+    "[[s+p]]",
+    "[s]+[p]",
+    "[s+[p+t]]",
+    "[s+p]+[t+k]",
+    "[] s+p",
+    "[s+]",
+    "[+nasal]",
+    "[s+voiceless] [stop+u]",
+    "(s+p)",
+  )
+  expect direction("drop {list}") fails Unclear { .. }
+}
+
+expect heard("drop [k]").ends_with("but found \"[k]\".")
+expect heard("drop h before[s+p][s+t],k") == "drop every h before [s+p] or [s+t] or k"
+
+test "a linguist's marks are refused in a direction" {
+  lines: List<Str> = [
+    "drop e#",
+    "drop e #",
+    "altos: turn e: into i",
+    "turn a into o:",
+    "drop h before !a",
+    "drop s before t?+a",
+    "drop e before consonant*+i#",
+    "#drop e",
+    "basses: drop h!",
+    "turn a+u into o? # why not: V+V* > V!",
+    "history sun*",
+    "score",
+  ]
+  expect transcript(lines) == """
+    The choir doesn't know the mark "#". Say it in words.
+
+    The choir doesn't know the mark "#". Say it in words.
+
+    The choir doesn't know the mark ":". Say it in words.
+
+    The choir doesn't know the mark ":". Say it in words.
+
+    The choir doesn't know the mark "!". Say it in words.
+
+    The choir doesn't know the mark "?". Say it in words.
+
+    The choir doesn't know the mark "*". Say it in words.
+
+    Year 50. You teach the basses to drop every h.
+    It alters 3 words:
+      dog  huro > uro  weep  yahi > yai  cold  hil > il
+    Bruna complains: "They said to let the dog in. We used to have sheep!"
+      Both dog and wolf are uro, so they coin goruro, "tree-wolf".
+    Overheard: "A wolf is stealing Father's fish!"
+      the old say    uro aba lipo dumi
+      the young say  goruro aba lipo dumi
+    The choir speaks 2 dialects: sopranos+altos+tenors, basses.
+
+    Year 100. You teach the whole choir to turn every a+u into o.
+    It alters 1 word:
+      wind  fau > fo
+    Overheard: "You hear the hill wind in the reeds."
+      the old say    ne kum fau suli kelu
+      the young say  ne kum fo suli kelu
+
+    Noor recounts it for the whole choir:
+      year 0  sina  the founders' word for "sun"
+      Today we say sina, "sun".
+
+    # The score: 2 directions so far.
+    basses: drop every h  # year 50
+    whole choir: turn every a+u into o  # year 100
+
+    """
+}
+
+test "a word of one capital letter is refused in a direction" {
+  lines: List<Str> = [
+    "raise vowels before N",
+    "voice s between V and V",
+    "front u before C+i",
+    "altos: drop s+K",
+    "Basses: Turn s into SH Before k  # S",
+    "score",
+  ]
+  expect transcript(lines) == """
+    Is "N" a sound or a class? Type a sound in small letters, and a class by its name.
+
+    Is "V" a sound or a class? Type a sound in small letters, and a class by its name.
+
+    Is "C" a sound or a class? Type a sound in small letters, and a class by its name.
+
+    Is "K" a sound or a class? Type a sound in small letters, and a class by its name.
+
+    Year 50. You teach the basses to turn every s into š before k.
+    It alters 2 words:
+      star  eski > eški  ash  aska > aška
+    Overheard: "We can see the moon and the stars."
+      the old say    mi sena eski ikte
+      the young say  mi sena eški ikte
+    The choir speaks 2 dialects: sopranos+altos+tenors, basses.
+
+    # The score: 1 direction so far.
+    basses: turn every s into š before k  # year 50
+
+    """
+}
+
+test "a \"+\" outside a direction is read as it always was" {
+  expect transcript(["seed +5"]) == "The founders now speak the vocabulary of seed 5.\n"
+  expect transcript(["history a+i"]).starts_with("\"a+i\" is no word of the whole choir.")
 }
