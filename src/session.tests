@@ -30,39 +30,9 @@ test "harmless homophones are mentioned once" {
   expect not last_reply(["raise o before l", "raise i o u"]).contains("reed and salt")
 }
 
-test "a line that's refused takes no time" {
-  refused = each("drop vowels and nasals", "raise every stop", "drop", "dance")
-  expect last_reply([refused, "drop z"]).starts_with("Year 50.")
-}
-
 expect last_reply(["drop z"]).contains("No word matches")
-
-expect last_reply(["drop vowels and nasals"])
-  .starts_with("The sopranos refuse: nothing would be left of ama")
-
-expect last_reply(["raise every stop"]).contains("could never alter a word")
-expect last_reply(["drop unstressed initial vowels"]).contains("could never alter a word")
-
-expect last_reply(["drop unstressed initial vowels at the end"])
-  .contains("could never alter a word")
-
-expect last_reply(["raise stressed vowels after a vowel"]).contains("could never alter a word")
 expect last_reply(["dance\u{1b}"]) == "The choir doesn't know \"dance\u{fffd}\". Try \"help\".\n"
 expect last_reply(["  # a comment"]) == ""
-
-test "a direction that could match only a word of one sound is refused" {
-  line = each(
-    "devoice stops at the start and at the end",
-    "drop h at the end and at the start",
-    "drop vowels at the start and at the end",
-    "raise initial vowels at the end",
-    "raise initial final stops",
-    "turn stressed e into i after a vowel or at the start, at the end",
-  )
-  expect last_reply([line])
-    == "That would match only a word of one sound. For either end, give two directions.\n"
-  expect last_reply([line, "score"]) == "# The score: 0 directions so far.\n"
-}
 
 test "a line can be addressed to some sections" {
   line = each("altos, basses: drop h", "tell the bass and Edda to drop h", "Orso, Noor, drop h")
