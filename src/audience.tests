@@ -1,5 +1,5 @@
 import ./session { Session }
-import ./testing/typing { transcript }
+import ./testing/typing { last_reply, transcript }
 
 // The words that an address is made of, and the section that each one names.
 table Call | word: Str  | section: Section? {
@@ -96,4 +96,32 @@ test "singers and sections are called by name, to be taught or to recount a word
     basses: turn every s into ž between vowels  # year 100
 
     """
+}
+
+test "a line can be addressed to some sections" {
+  line = each("altos, basses: drop h", "tell the bass and Edda to drop h", "Orso, Noor, drop h")
+  expect last_reply([line])
+    .starts_with("Year 50. You teach the altos and basses to drop every h.\n")
+  expect last_reply([line, "drop z"]).starts_with("Year 100. You teach the whole choir")
+}
+
+test "\"all the altos\" are just the altos" {
+  expect last_reply(["tell all the altos to drop h"]).starts_with("Year 50. You teach the altos to")
+  expect last_reply(["all basses: drop h"]).starts_with("Year 50. You teach the basses to")
+  expect last_reply(["lead all the tenors"]) == "You turn to the tenors.\n"
+  expect last_reply(["all the choir: drop h"]).starts_with("Year 50. You teach the whole choir to")
+}
+
+test "a line that names both the whole choir and a part of it is refused" {
+  line = each("the bass choir: drop h", "altos all drop h", "tell Tam and Ivo all to drop h")
+  expect last_reply([line]) == "That names both the whole choir and a part of it. Name just one.\n"
+}
+
+test "the sections that are led hear the lines that follow" {
+  expect last_reply(["lead tenors", "drop h"]).starts_with("Year 50. You teach the tenors to")
+  expect last_reply(["lead tenors", "altos: drop h"]).starts_with("Year 50. You teach the altos to")
+  expect last_reply(["lead tenors", "lead all", "drop h"])
+    .starts_with("Year 50. You teach the whole")
+  expect last_reply(["lead tenors", "lead altos tubas", "drop h"])
+    .contains("You teach the tenors to")
 }

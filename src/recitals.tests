@@ -1,4 +1,8 @@
-import ./testing/typing { transcript }
+import ./models/printed_directions { meaning_of }
+import ./models/sound_changes as model
+import ./session { Session }
+import ./testing/drawn_moves { Moves }
+import ./testing/typing { last_reply, transcript }
 
 test "the word list is of those who are named or led, until the conductor quits" {
   lines: List<Str> = [
@@ -127,4 +131,72 @@ test "the word list is of those who are named or led, until the conductor quits"
     You lay down the baton in the year 50.
 
     """
+}
+
+test "the word list has a column for each dialect" {
+  rows = last_reply(["altos: drop h", "words"]).lines().map(line => line.words().list().join(" "))
+  expect rows[1] == "sopranos+tenors+basses altos"
+  expect rows.has("dog* huro uro") and rows.has("wolf* uro goruro") and rows.has("cold hil il")
+  expect not last_reply(["altos: drop h", "words altos"]).contains("huro")
+}
+
+test "a singer recounts a word, by its meaning or by its sound" {
+  request = each("Tam, history of moon", "ask tam to recount tiružina", "history tiruzhina Tam")
+  expect last_reply(["raise e before n", "drop h", "turn s into zh between vowels", request]) == """
+    Tam recounts it for the tenors:
+      year 0    sena      the founders' word for "moon"
+      year 50   sina      raise every e before n
+      year 50   tirusina  put tiru ("night") in front, to tell it from "sun"
+      year 150  tiružina  turn every s into ž between vowels
+      Today we say tiružina, "night-moon".
+
+    """
+}
+
+expect last_reply(["raise o before l", "history suli"]).count("Today we say suli") == 2
+expect last_reply(["turn m into f", "history of"]).ends_with("Today we say of, \"mouth\".\n")
+expect last_reply(["turn m into f", "history of of"]).ends_with("Today we say of, \"mouth\".\n")
+expect last_reply(["altos: drop h", "history dog"]).count("recounts it") == 2
+
+expect last_reply(["altos: drop h", "altos: history huro"])
+  .starts_with("\"huro\" is no word of the altos")
+
+// Follows the printed rows with the model, as a reader would with a pencil.
+fn replay(history: Str) -> Text {
+  lines = history.lines()
+  var form = "", last_year = 0
+  for at, line in lines[1..lines.size - 1] {
+    cells = line.words().list()
+    year = cells[1].to_int() else panic("no year")
+    expect year >= last_year
+    last_year = year
+    form = if at == 0 {
+      cells[2]
+    } else if cells[3] == "put" {
+      "{cells[4]}{form}"
+    } else {
+      model.changed(meaning_of(cells[3..].join(" ")), form)
+    }
+
+    expect cells[2] == form
+  }
+
+  expect lines[lines.size - 1].starts_with("  Today we say {form},")
+  form
+}
+
+test "replaying any word's printed history gives the word in the printed list" (
+  seed: Int?,
+  moves: Moves,
+  section: Section,
+) {
+  var session = Session(seed)
+  for move in moves { _ = session.reply(move.line()) }
+
+  listed = session.reply("words {section.name}").replace("*", "").cut('\n').1 else panic("no list")
+  cells = listed.words().list()
+  expect cells.size == 2 * Meaning.all.size
+  for pair in cells.chunks(2) {
+    expect replay(session.reply("{section.name}: history {pair[0]}")) == pair[1]
+  }
 }

@@ -1,9 +1,9 @@
-import ./choir { Direction }
+import ./choir { Singer }
 import ./models/game { Turns, played }
 import ./models/printed_lists { squeezed }
 import ./models/sound_changes as model
 import ./testing/drawn_moves { Moves }
-import ./testing/typing { direction }
+import ./testing/typing { direction, last_reply }
 import ./vocabulary { founding_roots }
 
 fn song_after(lines: [Str]) -> Text {
@@ -78,4 +78,10 @@ test "every verse and note of the printed song agrees with the model" (
 
   expect game.ask("{section.name}: sing").lines()[1..].map(line => squeezed(line))
     == expected + notes
+}
+
+test "any singer recites the song" {
+  singer = each(Singer.all)
+  expect last_reply(["ask {singer.title} to recite the old song"])
+    .starts_with("{singer.title} sings the old song for the {singer.section.name}:\n  sina mor")
 }

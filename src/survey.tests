@@ -1,7 +1,7 @@
 import ./models/game { Game, Turns, played, scripted }
 import ./models/printed_lists { joined, listed, squeezed, with_and }
 import ./models/speech { Speech }
-import ./testing/typing { transcript }
+import ./testing/typing { last_reply, transcript }
 
 // The shares in NOTES.md, as counts of the 52 words.
 fn expected_verdict(alike: Int) -> Str {
@@ -171,3 +171,37 @@ test "dialects split, meet again and drift apart" {
 
     """
 }
+
+test "a split is announced, and so is a reunion" {
+  expect last_reply(["altos: turn w into v"])
+    .ends_with("2 dialects: sopranos+tenors+basses, altos.\n")
+  expect not last_reply(["altos: turn w into v", "altos: drop h"]).contains("dialects")
+  expect last_reply(["altos: turn w into v", "turn w into v"])
+    .ends_with("The whole choir speaks alike.\n")
+}
+
+test "the dialects are compared" {
+  expect last_reply(["altos tenors basses: drop h", "basses: turn l into r before o", "dialects"])
+    == """
+      The choir speaks 3 dialects: sopranos, altos+tenors, basses.
+      Words that they say alike, of 52:
+        sopranos / altos+tenors  48  just an accent
+        sopranos / basses        46  just an accent
+        altos+tenors / basses    50  just an accent
+      Words that give a singer away:
+              sopranos  altos+tenors  basses
+        dog   huro      uro           uro
+        wolf  uro       goruro        goruro
+        come  welo      welo          wero
+        go    wero      wero          wanwero
+        weep  yahi      yai           yai
+      False friends:
+        uro is "wolf" to the sopranos, but "dog" to the altos and tenors.
+        uro is "wolf" to the sopranos, but "dog" to the basses.
+        wero is "go" to the sopranos, but "come" to the basses.
+        wero is "go" to the altos and tenors, but "come" to the basses.
+
+      """
+}
+
+expect last_reply(["dialects"]).starts_with("The whole choir speaks alike.\n")

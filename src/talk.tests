@@ -1,7 +1,7 @@
 import ./choir { Singer }
 import ./models/game { Game, Turns, played }
 import ./models/printed_lists { listed, squeezed, with_and }
-import ./testing/typing { transcript }
+import ./testing/typing { last_reply, transcript }
 
 test "every word is in some saying, so any change can be overheard" {
   meaning = each(Meaning.all)
@@ -125,3 +125,16 @@ test "each chat has other sayings, and one that's refused skips none" {
 
     """
 }
+
+test "everyday talk shows each dialect, and what the others mishear" {
+  expect last_reply(["basses: voice stops between vowels", "Mira and Orso, talk"]).starts_with("""
+    "Good day, friend!"
+      Mira (soprano):  bo kiru taku
+      Orso (bass):     bo kiru tagu
+          The sopranos, altos and tenors stare. To them tagu means stranger, not friend.
+    "We can see
+    """)
+}
+
+expect last_reply(["talk"]) != last_reply(["talk", "talk"])
+expect not last_reply(["raise o before l", "talk", "talk", "talk", "talk"]).contains("stare")
