@@ -1,13 +1,19 @@
 # Conducting a Language
 
-You conduct a choir's pronunciation through the centuries. Each direction that you give is a sound
-change that lasts for good. When it makes two important words sound the same, the singers complain
-and coin a compound. Lead the sections apart, and they split into dialects.
+This is a terminal game for people who invent languages, and who'd like to see what centuries of
+sound change would do to one. You conduct a choir that speaks a small invented language of 52 words.
+Each direction that you give is a sound change, which alters every word that it matches. When two
+important words come to sound the same, the singers complain and coin a compound to tell them apart.
+If you lead the sopranos, altos, tenors and basses separately, they split into dialects.
+
+## How to play
+Build the program and start it:
 
     stet build
-    tmp/main              # or `tmp/main --seed 7`, for another founding vocabulary
+    tmp/main
 
-It reads and prints whole lines. Here the lines that you type are marked with `>`:
+It greets you, and then answers each line that you type. In this sitting, the lines to type are
+marked with `>`, which you leave out:
 
     > raise e before n
     Year 50. You teach the whole choir to raise every e before n.
@@ -26,16 +32,67 @@ It reads and prints whole lines. Here the lines that you type are marked with `>
       year 50  tirusina  put tiru ("night") in front, to tell it from "sun"
       Today we say tirusina, "night-moon".
 
-## Directions
-A direction is a verb, the sounds to change, and where. Names before it address just those sections.
+    > basses: drop h
+    Year 100. You teach the basses to drop every h.
+    It alters 3 words:
+      dog  huro > uro  weep  yahi > yai  cold  hil > il
+    Orso complains: "They said to let the dog in. We used to have sheep!"
+      Both dog and wolf are uro, so they coin goruro, "tree-wolf".
+    Overheard: "A wolf is stealing Father's fish!"
+      the old say    uro aba lipo dumi
+      the young say  goruro aba lipo dumi
+    The choir speaks 2 dialects: sopranos+altos+tenors, basses.
+
+    > score
+    # The score: 2 directions so far.
+    whole choir: raise every e before n  # year 50
+    basses: drop every h  # year 100
+
+### Giving directions
+A direction is a verb, the sounds to change, and where to change them. It goes to the whole choir,
+unless you begin it with the names of some sections or singers, or have chosen some with `lead`. The
+reply's first line says how it was understood. Here are some to try:
 
     raise every vowel before a nasal
     basses: voice every stop between vowels
     altos, tenors: drop unstressed vowels at the end
     turn s into sh before a front vowel
     drop r before a stop or at the end
+    turn a+u into o
 
-- `sounds` lists the verbs and the classes of sounds, and how to type letters such as š and ŋ.
+### Making requests
+Any other line is a request.
+
+| Type | To |
+|-|-|
+| `words` | list the vocabulary, with a column for each dialect |
+| `talk` | hear everyday speech, and what other sections mishear |
+| `sing`, `ask Orso to sing` | hear the old song |
+| `history moon`, `history sina` | hear a word's history, by its meaning or its present sound |
+| `dialects` | compare the sections, and find their false friends |
+| `lead altos`, `lead all` | choose who hears the lines that follow |
+| `undo` | take back the last direction |
+| `undo year 100` | take back the direction that `score` lists for that year |
+| `score` | list your seed, if any, and your directions so far |
+| `seed 7` | give the whole choir the founding vocabulary of `--seed 7`, while the score has no direction |
+| `sounds` | list the verbs and the classes of sounds, and how to type letters such as š and ŋ |
+| `help` | see a page on how to play |
+| `quit` | stop playing |
+
+You can also choose another founding vocabulary as you start, with `tmp/main --seed 7`.
+
+### Keeping a language
+The program saves nothing. To keep a language, copy what `score` prints into a file such as
+score.txt. Save only that, and not the whole sitting, since the greeting's examples would be obeyed
+too. This command plays the score again, and then lets you carry on:
+
+    (cat score.txt; echo; cat) | tmp/main
+
+Don't shorten it to `cat score.txt - | tmp/main`, which loses the first line that you type if the
+file has no final newline.
+
+## The exact rules, and their limits
+### Directions
 - A change happens at every matching place at once, judged by the word as it was before. It never
   changes a sound twice, or feeds on its own results.
 - A word's first vowel is stressed, and the others are unstressed. That goes for compounds too.
@@ -47,7 +104,7 @@ A direction is a verb, the sounds to change, and where. Names before it address 
 - A word that's one capital letter, as in `before N` or `C+i`, is refused, and the reply names the
   first. That goes for the article "A" too. Type a sound in small letters, and a class by its name.
   Longer words, such as "SH", and comments may have capitals.
-- All the conditions that you name have to hold. Each reply says how the direction was understood.
+- All the conditions that you name have to hold.
 - A direction that could match only a word of one sound, as "at the start and at the end" would, is
   refused, even in an old score. For either end, give two directions.
 - From its verb on, a direction with any of `# : * ! ?` is refused, and the reply names the first. So
@@ -56,6 +113,7 @@ A direction is a verb, the sounds to change, and where. Names before it address 
   hold anything.
 - Before the verb and in a request, those marks are ignored, and any "#" begins a comment, though a
   plain `undo` takes none.
+- A period marks no syllable break, so `drop a.i` drops every a and every i.
 
 ### Runs of sounds
 A run is any number of sounds or classes joined by "+", with or without spaces. It matches those
@@ -108,26 +166,17 @@ neither borrows nor lends.
 - Replies, histories and scores spell each item out, as in "every labial stop and velar stop" or
   "every labial consonant and velar stop".
 
-## Requests
-| Type | To |
-|-|-|
-| `words` | list the vocabulary, with a column for each dialect |
-| `talk` | hear everyday speech, and what other sections mishear |
-| `sing`, `ask Orso to sing` | hear the old song |
-| `history moon`, `history sina` | hear a word's history, by its meaning or its present sound |
-| `dialects` | compare the sections, and find their false friends |
-| `lead altos`, `lead all` | choose who hears the lines that follow |
-| `undo` | take back the last direction |
-| `undo year 100` | take back the direction that `score` lists for that year |
-| `score` | list your seed, if any, and your directions so far |
-| `seed 7` | give the whole choir the founding vocabulary of `--seed 7`, while the score has no direction |
-| `help`, `quit` | |
-
-The program saves nothing. To keep a language, copy what `score` prints into a file such as
-score.txt, and carry on later with `cat score.txt - | tmp/main`. A score sets its own seed, if you had
-one. If an old score has the comment `# Play it again with --seed 7.`, put `seed 7` in its place.
+### Scores
+- A score sets its own seed, if you had one. If an old score has the comment
+  `# Play it again with --seed 7.`, put `seed 7` in its place.
+- A score is played like any lines that you type. Its comments aren't checked, so neither the count
+  in its heading nor its years are.
+- Play goes on after a line that's refused, such as an old "drop every unstressed vowel and h". The
+  later directions then come 50 years early, so look through the replies for a refusal.
 
 ### Taking back an earlier direction
+Suppose that you've given four directions, and the second was `basses: drop h`:
+
     > undo year 100
     It's the year 150 again. You never taught the basses to drop every h.
     The 2 directions after it now come 50 years earlier.
@@ -135,6 +184,9 @@ one. If an old score has the comment `# Play it again with --seed 7.`, put `seed
 The whole choir then speaks as though you had never given it, whoever is addressed. Later directions
 stay in order, for the same sections, so a compound may vanish, appear or get another helper. The
 seed and who is being led stay as they were. A plain `undo` never brings a direction back.
+
+Each undo moves the years that follow it. So to take back several years that you've read off one
+score, begin with the latest.
 
 A plain `undo` with any "#" after it is refused, even while the score is empty, so neither
 `undo # year 100` nor `undo #1` takes anything back. `undo year 100` may have a comment.
@@ -203,18 +255,19 @@ are important and which helpers fit each. They don't say that the program never 
 always finishes inventing a vocabulary.
 
 ## What's only tested
-- **Whole games,** against a separate model (src/models/game.tests). They're drawn with any seed, address
-  any choice of sections, and use `lead`, `undo`, `undo year` and `seed`. Each reply to a direction,
-  with its altered words and its complaints, has to match the model's. So do the word list, the
-  score, every printed history, the song, the talk and the comparison of dialects. The model shares
-  the lists of meanings, fitting helpers, verses and sayings with the program. Nothing checks their
-  English, or that of the stories in the complaints.
+- **Whole games,** against a separate model (src/models/game.tests). They're drawn with any seed,
+  address any choice of sections, and use `lead`, `undo`, `undo year` and `seed`. Each reply to a
+  direction, with its altered words and its complaints, has to match the model's. So do the word
+  list, the score, every printed history, the song, the talk and the comparison of dialects. The
+  model shares the lists of meanings, fitting helpers, verses and sayings with the program. Nothing
+  checks their English, or that of the stories in the complaints.
 - **Reading a line,** and working out whom it addresses. The tests read each printed direction with
-  a reader of their own (src/models/printed_directions.tests), with runs of up to three as targets and in conditions.
-  They also draw addresses, and try up to three sounds and classes with nothing between them. Shared
-  nouns are tried against a model (src/models/shared_nouns.tests), on lists of three and on each pair of classes.
-  Other ways to word a line are tried by examples. So is the hint about "+". Refusing a swap that
-  isn't of two sounds, or an insertion with no condition, is part of reading.
+  a reader of their own (src/models/printed_directions.tests), with runs of up to three as targets
+  and in conditions. They also draw addresses, and try up to three sounds and classes with nothing
+  between them. Shared nouns are tried against a model (src/models/shared_nouns.tests), on lists of
+  three and on each pair of classes. Other ways to word a line are tried by examples. So is the hint
+  about "+". Refusing a swap that isn't of two sounds, or an insertion with no condition, is part of
+  reading.
 - **Lines that could be read in two ways.** Marks and capitals are tried all through fixed and drawn
   directions (src/tokens.tests). Each pair of sounds is tried in each kind of list, to see that no
   "a" is lost, and brackets are tried round each stretch of three directions. The tests' own reader
@@ -227,3 +280,14 @@ always finishes inventing a vocabulary.
 - That `undo` keeps who is being led, and that a refused one names the first direction in its way.
 - That the helper which goes into a compound is the one that NOTES.md describes, and that no word of
   the song is empty or grows past the limit.
+
+## Finding your way in the code
+- A line becomes words in src/tokens.stet. src/session.stet reads them as a request, or has
+  src/directions.stet read them as a sound change, which src/choir.stet then gives to the sections.
+- The tests of x.stet are in x.tests. src/undo.tests has the sittings that take a direction back,
+  src/games.tests plays whole games, and test/run.sh plays the built program.
+- src/testing has what the tests share: ways to type lines, and the changes and moves that they draw.
+- src/models has the tests' own slow, plain accounts of the rules. They look like copies of the code
+  on purpose, as do src/said.stet and the spec functions. Never merge one with what it checks.
+
+`stet prove` proves the claims, and `stet test --scripts` runs the tests.

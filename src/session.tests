@@ -68,6 +68,16 @@ test "the printed score leads a new choir to the same speech" (seed: Int?, moves
   expect second.reply("score") == first.reply("score")
 }
 
+test "a score's comments aren't checked, and play goes on after a line that's refused" {
+  lines: List<Str> = [
+    "# The score: 9 directions so far.",
+    "whole choir: drop every unstressed vowel and h  # year 50",
+    "altos: drop every h  # year 100",
+    "score",
+  ]
+  expect last_reply(lines) == "# The score: 1 direction so far.\naltos: drop every h  # year 50\n"
+}
+
 const jumble: List<Text> = [
   "raise", "drop", "turn", "into", "a", "n", "every", "vowel", "voiceless", "stops", "final",
   "unstressed", "before", "after", "between", "and", "or", ",", "at", "end", "of", "altos", "mira",

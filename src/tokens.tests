@@ -117,6 +117,7 @@ test "capitals change nothing in a longer word, and are refused in a word of one
   }
 }
 
+expect heard("drop a.i") == "drop every a and i"
 expect last_reply(["history N"]) == last_reply(["history n"])
 
 // The first thing that the reply quotes, after any list of what was expected.

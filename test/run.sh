@@ -49,6 +49,11 @@ sed -n '/^# The score/,$p' out > first
 [ -s first ]
 cmp first second
 
+# README.md's way to carry on from a score keeps the first typed line, even with no final newline.
+printf 'basses: drop every h  # year 50' > score.txt
+echo 'drop k' | (cat score.txt; echo; cat) | "$PROGRAM" > out
+grep -q '^Year 100. You teach the whole choir to drop every k' out
+
 # A run may be of any length, and a word that it would swell is left as it was.
 run=$(yes a | head -n 500000 | paste -sd+ -)
 printf 'drop %s\nturn vowel into %s\ninsert %s after a vowel\nscore\n' "$run" "$run" "$run" | "$PROGRAM" > out
