@@ -24,8 +24,8 @@ None.
 ## Other rules that a user would notice
 **Words and dialects**
 - The important words are the first 24 of the 52.
-- Words are repaired in the order of the list, so one that lends its form may get a compound just
-  after.
+- Collisions are judged after every word has changed. Words are then repaired in the order of the
+  list, so one that lends its form may get a compound just after.
 - Singers prefer a helper that fits the meaning, then one that doesn't sound like the word itself,
   and then one that isn't a compound. If none fits, they take the shortest of those that are left.
 - A direction takes 50 years for the whole choir, whoever it's given to, even if no word matches.
